@@ -1,4 +1,4 @@
-fn at(track: Track, stop: Int) -> Place { Place { track, stop } }
+import ./helpers { at }
 
 test "dust advances by its track's steps, and comes round to the start" {
   expect at(:swift, 8).advanced() == at(:swift, 1)

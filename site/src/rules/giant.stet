@@ -1,0 +1,73 @@
+// The giant planet circles outside the dust and the other way round, so it meets the dust head on.
+// Its pull reaches the two outer tracks.
+import ./dust { Clump, total_grains }
+import ./tracks { Place, Track, full_turn }
+
+pub const track_length = 30
+pub const steps = 2
+
+// A clump with at least this many grains splits when it's flung.
+pub const large_clump = 4
+
+const stop_width = full_turn / track_length
+
+pub data Giant { stop: Int } where 0 <= stop < track_length
+
+pub fn Giant.advanced(self) -> Giant {
+  claim result.stop == @stop + steps or result.stop == @stop + steps - track_length
+
+  Giant { stop: (@stop + steps) % track_length }
+}
+
+// Its stops are numbered in its own direction, so its bearing falls as it advances.
+pub fn Giant.bearing(self) -> Int { (full_turn - @stop * stop_width) % full_turn }
+
+pub fn reaches(track: Track) -> Bool { track is :steady | :slow }
+
+// Whether dust that sets out from `place` meets the giant this month. That includes the stop that
+// the giant is already beside, or else a nudge could hop a clump past it.
+pub fn Giant.passes(self, place: Place) -> Bool {
+  width = place.track.stop_width()
+  closing_speed = place.track.steps * width + steps * stop_width
+  gap = (@bearing() - place.bearing()).floor_mod(full_turn)
+  reaches(place.track) and (gap <= closing_speed or 2 * (full_turn - gap) <= width)
+}
+
+// Throws a clump two tracks inward. A large one breaks in half, and the lesser half lands on the
+// other inner track.
+pub fn fling(clump: Clump) -> List<Clump> {
+  require reaches(clump.place.track)
+  claim total_grains(result) == clump.grains
+  claim result.size == (if clump.grains >= large_clump { 2 } else { 1 })
+  claim every piece in result { not reaches(piece.place.track) }
+  claim if result is [first, second] {
+    first.place.track != second.place.track and 0 <= first.grains - second.grains <= 1
+  }
+
+  (main_track, other_track) = landing_tracks(clump.place.track)
+  landing = clump.place.alongside(main_track)
+  if clump.grains < large_clump { return [Clump { place: landing, grains: clump.grains }] }
+
+  half = clump.grains / 2
+  [
+    Clump { place: landing, grains: clump.grains - half },
+    Clump { place: clump.place.alongside(other_track), grains: half },
+  ]
+}
+
+fn landing_tracks(from: Track) -> (Track, Track) {
+  if from == :slow { (:brisk, :swift) } else { (:swift, :brisk) }
+}
+
+// How far dust has still to go before it's level with the giant.
+spec fn distance_to_go(place: Place, giant: Giant) -> Int {
+  (giant.bearing() - place.bearing()).floor_mod(full_turn)
+}
+
+// The two are always closing, so the distance to go only grows when they've gone by each other.
+// That never happens unnoticed, even to a clump that has just been nudged to `track`.
+pub proof fn nothing_slips_past(giant: Giant, place: Place, track: Track) {
+  spec start = place.alongside(track)
+  spec went_by = distance_to_go(start.advanced(), giant.advanced()) > distance_to_go(place, giant)
+  claim if reaches(track) and went_by { giant.passes(start) }
+}

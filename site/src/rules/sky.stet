@@ -1,0 +1,84 @@
+// Where everything is, and what one month does to it.
+import ./dust { Clump, are_apart, gather, grains_at, total_grains }
+import ./earth { Month, crossing }
+import ./giant { Giant, fling }
+import ./tracks { Direction, Place }
+
+// Bumps the clump that's at `from`.
+pub data Nudge { from: Place, direction: Direction }
+
+// No two clumps share a stop, so a place names one clump, and a nudge can't move two.
+pub type Sky {
+  pub readonly month: Month,
+  pub readonly giant: Giant,
+  pub readonly dust: List<Clump>,
+}
+  claim are_apart(@dust)
+
+pub fn Sky.new(month: Month, giant: Giant, dust: [Clump]) -> Sky {
+  Sky { month, giant, dust: gather(dust) }
+}
+
+pub fn Sky.clump_at(self, place: Place) -> Clump? {
+  @dust.first_where(clump => clump.place == place)
+}
+
+pub fn Sky.allows(self, nudge: Nudge) -> Bool {
+  @clump_at(nudge.from) is not none and nudge.from.nudged(nudge.direction) is not none
+}
+
+// The strength of this month's shower, which is 0 if there isn't one.
+pub fn Sky.shower(self) -> Int {
+  claim result == (if crossing(@month) is some(met) { grains_at(@dust, met.place) } else { 0 })
+  claim (result > 0) == any clump in @dust { crossing(@month)?.place == clump.place }
+
+  here = crossing(@month) else return 0
+  @dust.sum(clump => if clump.place == here.place { Int(clump.grains) } else { 0 })
+}
+
+// One clump's month. It sets out from `start`, which is where any nudge has put it, and advances to
+// `end`. The giant may then fling it, and `pieces` is what's left.
+pub data Journey { start: Place, end: Place, is_flung: Bool, pieces: List<Clump> }
+
+pub fn journey(clump: Clump, nudge: Nudge?, giant: Giant) -> Journey {
+  claim result.start == start_of(clump.place, nudge)
+  claim result.end == result.start.advanced()
+  claim result.is_flung == giant.passes(result.start)
+  claim total_grains(result.pieces) == clump.grains
+  claim if result.is_flung {
+    every piece in result.pieces { piece.place.track != result.end.track }
+  } else {
+    result.pieces == [Clump { place: result.end, grains: clump.grains }]
+  }
+
+  start = start_of(clump.place, nudge)
+  arrived = Clump { place: start.advanced(), grains: clump.grains }
+  is_flung = giant.passes(start)
+  pieces = if is_flung { fling(arrived) } else { [arrived] }
+  Journey { start, end: arrived.place, is_flung, pieces }
+}
+
+fn start_of(place: Place, nudge: Nudge?) -> Place {
+  claim if nudge?.from != place { result == place }
+  claim (Int(result.track) - Int(place.track)).abs() <= 1
+
+  bump = nudge else return place
+  if bump.from == place { place.nudged(bump.direction) else place } else { place }
+}
+
+// The sky a month later. The nudge, if there is one, comes first.
+pub fn Sky.after(self, nudge: Nudge?) -> Sky {
+  spec landed = @dust.flat_map(clump => journey(clump, nudge, @giant).pieces)
+  claim result.month == @month.plus(1) and result.giant == @giant.advanced()
+  claim every place: Place { grains_at(result.dust, place) == grains_at(landed, place) }
+  claim total_grains(result.dust) == total_grains(@dust)
+
+  var pieces = List<Clump>()
+  for done, clump in @dust {
+    invariant total_grains(pieces) == total_grains(@dust[..done])
+
+    pieces.append(journey(clump, nudge, @giant).pieces)
+  }
+
+  Sky(@month.plus(1), @giant.advanced(), pieces)
+}
