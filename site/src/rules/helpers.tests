@@ -1,4 +1,7 @@
 import ./dust { Clump, Grains }
+import ./giant { Giant }
+import ./puzzle { Night, Puzzle }
+import ./sky { Nudge, Sky }
 import ./tracks { Place, Track }
 
 pub fn at(track: Track, stop: Int) -> Place { Place { track, stop } }
@@ -6,3 +9,20 @@ pub fn at(track: Track, stop: Int) -> Place { Place { track, stop } }
 pub fn clump_at(track: Track, stop: Int, grains: Grains) -> Clump {
   Clump { place: at(track, stop), grains }
 }
+
+// A puzzle that's small enough to work through by hand, with the giant far away. It starts in
+// April. The Slow clump reaches May's crossing by itself, and the Swift one reaches August's. July
+// needs the Steady clump on the Brisk track.
+pub fn summer_puzzle() -> Puzzle {
+  dust = [clump_at(:slow, 1, 1), clump_at(:steady, 15, 3), clump_at(:swift, 1, 2)]
+  Puzzle {
+    start: Sky(:april, Giant { stop: 15 }, dust),
+    nights: [
+      Night { turn: 1, grains: 1 },
+      Night { turn: 3, grains: 3 },
+      Night { turn: 4, grains: 2 },
+    ],
+  }
+}
+
+pub const summer_nudge = Nudge { from: at(:steady, 15), direction: :inward }
