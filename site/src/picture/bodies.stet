@@ -1,0 +1,75 @@
+// The sun, the planets and the dust. `seconds` is the time on the clock that keeps them stirring.
+import browser
+import ./brush { Pen, disc, glow, ink, label, line, rgb, trace_circle, white }
+import ./chart
+import ./point { Point }
+
+pub const dust_color = rgb(255, 226, 160)
+pub const earth_color = rgb(96, 176, 255)
+pub const giant_color = rgb(255, 146, 84)
+
+// Turning by this much from each grain to the next spreads them evenly, like a sunflower's seeds.
+const golden_angle = 2.39996
+
+pub fn paint_sun(pen: Pen, seconds: F64) {
+  glow(pen, chart.sun, 230.0, rgb(255, 170, 80).faded(0.22))
+  glow(pen, chart.sun, 66.0 + 3.0 * seconds.sin(), rgb(255, 200, 100))
+  disc(pen, chart.sun, 22.0, rgb(255, 224, 140))
+  glow(pen, chart.sun, 34.0, white)
+}
+
+pub fn paint_earth(pen: Pen, at: Point) {
+  radius = 23.0
+  glow(pen, at, 58.0, earth_color.faded(0.7))
+  disc(pen, at, radius, rgb(52, 132, 240))
+  on_globe(pen, at, radius, () => {
+    for (x, y, size) in [
+      (-11.0, -9.0, 9.0), (-8.0, 2.0, 4.0), (-4.0, 11.0, 6.5), (16.0, -3.0, 8.0),
+    ] {
+      disc(pen, at + Point { x, y }, size, rgb(104, 208, 140))
+    }
+
+    disc(pen, at + Point { x: 3.0, y: -27.0 }, 10.0, white)
+  })
+}
+
+pub fn paint_giant(pen: Pen, at: Point) {
+  radius = 36.0
+  glow(pen, at, 56.0, giant_color)
+  disc(pen, at, radius, rgb(240, 184, 128))
+  on_globe(pen, at, radius, () => {
+    for (y, width) in [(-25.0, 5.0), (-11.0, 9.0), (5.0, 4.0), (19.0, 8.0)] {
+      ends = [at + Point { x: -radius, y: y + 6.0 }, at + Point { x: radius, y: y - 6.0 }]
+      line(pen, ends, rgb(196, 106, 62), width: width)
+    }
+
+    spot = [at + Point { x: 7.0, y: 10.0 }, at + Point { x: 14.0, y: 9.0 }]
+    line(pen, spot, rgb(176, 62, 44), width: 10.0)
+  })
+}
+
+// Keeps a planet's markings within its edge, and then shades the side that faces away from the sun.
+fn on_globe(pen: Pen, at: Point, radius: F64, paint_markings: fn()) {
+  pen.save()
+  trace_circle(pen, at, radius)
+  pen.clip()
+  paint_markings()
+  glow(pen, at.orbit(radius * 1.1, chart.sun.angle_to(at)), radius * 1.7, ink.faded(0.95))
+  pen.restore()
+}
+
+pub fn clump_radius(grains: Int) -> F64 { 11.0 + 3.0 * F64(grains).sqrt() }
+
+// A clump shows its number, and has that many grains swirling round it.
+pub fn paint_clump(pen: Pen, at: Point, grains: Int, seconds: F64) {
+  radius = clump_radius(grains)
+  glow(pen, at, radius * 2.6, dust_color.faded(0.6))
+  for grain in 0..grains {
+    shell = F64(grain % 3)
+    angle = F64(grain) * golden_angle + seconds * (0.7 - 0.17 * shell)
+    disc(pen, at.orbit(radius + 4.0 + 2.5 * shell, angle), 2.0, dust_color)
+  }
+
+  disc(pen, at, radius, dust_color)
+  label(pen, "{grains}", at, 23.0, ink)
+}

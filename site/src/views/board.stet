@@ -1,0 +1,20 @@
+import browser
+import ../picture/orrery
+import ../rules/levels
+
+pub view Board() {
+  <canvas
+    id="chart"
+    role="img"
+    aria-label="A chart of the solar system"
+    on.mount={await animate(element)}
+  ></canvas>
+}
+
+fn animate(canvas: HTMLCanvasElement) {
+  pen = canvas.get_context("2d") else return
+  loop {
+    now = await Window.next_frame()
+    orrery.paint(pen, levels.numbered(1).puzzle.start, now / 1000.0)
+  }
+}
