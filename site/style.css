@@ -2,6 +2,72 @@
 
 @palette { color: #6f78e8 }
 
-body { background: #070a1c; }
+:root, .dark {
+  --background: #070a1c;
+  --foreground: #e9ecff;
+  --card: #111634;
+  --popover: #111634;
+  --muted-foreground: #a4acd6;
+  --border: #293058;
+  --primary: #b9c2ff;
+  --primary-foreground: #0a0d22;
+  --radius: 10px;
+  --font-size: 15px;
+  --font-heading: "Iowan Old Style", Palatino, Georgia, "Liberation Serif", serif;
+}
 
-#chart { width: min(100%, 90dvh); aspect-ratio: 1; }
+/* These match the friends' colors on the chart, which are in friends.stet. */
+.mira { --friend: rgb(255 134 184); }
+.theo { --friend: rgb(104 232 184); }
+.juno { --friend: rgb(255 222 102); }
+
+h1, h2 { font-weight: 400; letter-spacing: 0; }
+h1 { font-size: 1.2rem; font-style: italic; color: var(--muted-foreground); }
+h2 { font-size: clamp(1.5rem, 2.4vw, 2.1rem); }
+button { touch-action: manipulation; }
+
+.observatory {
+  display: grid;
+  grid-template-columns: minmax(0, 1fr);
+  gap: 0.5rem;
+  max-width: 42rem;
+  margin: auto;
+  padding: 0.5rem 0.75rem 1.5rem;
+}
+
+.observatory > header, .heading {
+  display: flex;
+  align-items: center;
+  justify-content: space-between;
+  gap: 0.5rem;
+}
+
+.briefing { display: grid; gap: 0.5rem; }
+.advice, .score { color: var(--muted-foreground); }
+.score { white-space: nowrap; }
+
+#chart { width: calc(100% + 1.5rem); max-width: none; margin-inline: -0.75rem; aspect-ratio: 1; }
+
+/* In a wide window, the chart is as large as will fit, with everything else in a column beside it. */
+@media (min-width: 50rem) and (orientation: landscape) {
+  .observatory {
+    grid-template:
+      "chart ." 1fr
+      "chart header"
+      "chart briefing"
+      "chart calendar"
+      "chart controls"
+      "chart ." 1fr / minmax(0, 100dvh) 27rem;
+    justify-content: center;
+    gap: clamp(0.4rem, 6dvh - 2rem, 1.4rem) clamp(0.5rem, 2vw, 3rem);
+    max-width: none;
+    min-height: 100dvh;
+    padding: 0 1.5rem 0 0;
+  }
+
+  .observatory > header { grid-area: header; }
+  .briefing { grid-area: briefing; gap: 0.75rem; }
+  .calendar { grid-area: calendar; }
+  .controls { grid-area: controls; }
+  #chart { grid-area: chart; align-self: center; position: sticky; inset-block: 0; width: 100%; margin: 0; }
+}

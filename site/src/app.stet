@@ -1,8 +1,28 @@
+import ./session
 import ./views/board { Board }
+import ./views/calendar { Calendar }
+import ./views/controls { Controls }
+import ./views/promises { Promises }
 
 view Page() {
-  <div class="observatory dark">
+  <main class="observatory dark">
     <header><h1>"Arrange a Meteor Shower"</h1></header>
-    <main><Board/></main>
-  </div>
+    <Briefing/>
+    <Board/>
+    <Controls/>
+    <Calendar/>
+  </main>
+}
+
+view Briefing() {
+  <section class="briefing">
+    <div class="heading">
+      <h2>{session.level.title}</h2>
+      <p class="score">
+        "{session.game.nudge_count().with_noun("nudge", "nudges")} · par {session.level.par}"
+      </p>
+    </div>
+    <p class="advice">{session.level.advice}</p>
+    <Promises/>
+  </section>
 }

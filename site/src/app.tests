@@ -1,5 +1,63 @@
-import test_tabs { css, open_tab }
+import test_tabs { css, role }
+import ./playing {
+  advance, open_game, plan_first_nudge, score, showers, standings, status, this_month,
+}
 
 with test_tabs
 
-test "the page opens on the chart" { expect open_tab("/").is_visible(css("#chart")) }
+test "the first screen has the promises and the forecast" {
+  tab = open_game()
+  expect tab.texts(css(".promises strong")) == ["May 6", "July 30", "August 12"]
+  expect tab.texts(css(".promises span"))
+    == ["3+ grains for Mira", "5+ grains for Theo", "8+ grains for Juno"]
+  expect standings(tab) == ["No dust due", "On course", "On course"]
+  expect tab.texts(css(".calendar .month")) == ["Apr", "May", "Jun", "Jul", "Aug"]
+  expect tab.texts(css(".promised .month")) == ["May", "Jul", "Aug"]
+  expect showers(tab) == "– – – 5 8" and this_month(tab) == "Apr"
+  expect tab.is_disabled("Inward") and tab.is_disabled("Undo")
+}
+
+test "a planned nudge changes the forecast, and costs nothing until it's made" {
+  tab = open_game()
+  plan_first_nudge(tab)
+  expect status(tab) == "The clump of 3 will move to the Slow track, and go 1 stop."
+  expect showers(tab) == "– 3 – 5 8" and standings(tab)[0] == "On course"
+  expect score(tab) == "0 nudges · par 1" and tab.is_visible("Nudge, and go on to May")
+  tab.click("Outward")
+  expect showers(tab) == "– – – 5 8" and tab.is_visible("Wait until May")
+}
+
+test "picking another clump drops the plan, and the innermost can't go inward" {
+  tab = open_game()
+  plan_first_nudge(tab)
+  tab.click("Clump of 8 at Swift stop 1")
+  expect tab.is_visible("Wait until May")
+  expect tab.is_disabled("Inward") and tab.is_enabled("Outward")
+}
+
+test "a nudge into the giant's path says what will come of it" {
+  tab = open_game()
+  tab.click("Clump of 5 at Brisk stop 11")
+  tab.click("Outward")
+  expect status(tab).ends_with("Then the giant will split it into 3 and 2.")
+}
+
+test "a missed night stops the game until it's undone" {
+  tab = open_game()
+  advance(tab)
+  expect standings(tab)[0] == "Missed"
+  expect status(tab).starts_with("Mira was promised 3 grains, and none fell.")
+  expect tab.is_disabled("Clump of 3 at Steady stop 3")
+  tab.click("Undo")
+  expect this_month(tab) == "Apr" and tab.is_enabled("Wait until May")
+}
+
+test "going back in the calendar returns the nudges made since" {
+  tab = open_game()
+  tab.click("Clump of 3 at Steady stop 1")
+  tab.click("Inward")
+  advance(tab)
+  expect score(tab) == "1 nudge · par 1" and tab.is_visible(role(:img, "A nudge in April"))
+  tab.click("Go back to April")
+  expect score(tab) == "0 nudges · par 1" and not tab.is_visible(role(:img, "A nudge in April"))
+}

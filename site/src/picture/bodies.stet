@@ -4,7 +4,7 @@ import ./brush { Pen, disc, glow, ink, label, line, rgb, trace_circle, white }
 import ./chart
 import ./point { Point }
 
-pub const dust_color = rgb(255, 226, 160)
+pub const dust_color = rgb(232, 240, 255)
 pub const earth_color = rgb(96, 176, 255)
 pub const giant_color = rgb(255, 146, 84)
 

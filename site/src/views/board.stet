@@ -1,6 +1,6 @@
 import browser
 import ../picture/orrery
-import ../rules/levels
+import ../session
 
 pub view Board() {
   <canvas
@@ -15,6 +15,6 @@ fn animate(canvas: HTMLCanvasElement) {
   pen = canvas.get_context("2d") else return
   loop {
     now = await Window.next_frame()
-    orrery.paint(pen, levels.numbered(1).puzzle.start, now / 1000.0)
+    orrery.paint(pen, session.sky, now / 1000.0)
   }
 }

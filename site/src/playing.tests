@@ -1,0 +1,28 @@
+// Steps and questions that the page's tests share.
+import test_tabs { BrowserTab, css, open_tab, wait }
+
+pub fn open_game() -> BrowserTab {
+  tab = open_tab("/")
+  tab.set_frame_rate(5)
+  tab
+}
+
+pub fn advance(tab: BrowserTab) {
+  tab.click(css("#advance"))
+  wait(2s)
+}
+
+pub fn plan_first_nudge(tab: BrowserTab) {
+  tab.click("Clump of 3 at Steady stop 1")
+  tab.click("Outward")
+}
+
+pub fn standings(tab: BrowserTab) -> List<Text> { tab.texts(css(".promises em")) }
+
+pub fn showers(tab: BrowserTab) -> Text { tab.texts(css(".calendar .shower")).join(" ") }
+
+pub fn this_month(tab: BrowserTab) -> Text { tab.texts(css("[aria-current=true] .month")).join("") }
+
+pub fn status(tab: BrowserTab) -> Text { tab.texts(css(".controls [role=status]")).join("") }
+
+pub fn score(tab: BrowserTab) -> Text { tab.texts(css(".score")).join("") }

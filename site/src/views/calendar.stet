@@ -1,0 +1,42 @@
+// Every month of the puzzle, with the showers that have happened and those that are forecast.
+import icons { Icon }
+import ../friends { Friend }
+import ../session
+
+pub view Calendar() {
+  <section class="calendar">
+    <h3>"Calendar" <small>"Showers, if you nudge nothing more"</small></h3>
+    <ol>
+      for turn in 0..=session.game.puzzle.last_turn() { <Leaf turn={turn}/> }
+    </ol>
+  </section>
+}
+
+view Leaf(turn: Size) {
+  live sky = session.forecast.sky_on(turn)
+  live friend = session.game.puzzle.night_on(turn).map(index => Friend.all[index])
+  live is_past = turn < session.game.turn()
+
+  <li
+    class={@friend?.name}
+    class.promised={@friend is not none}
+    aria-current={turn == session.game.turn()}
+  >
+    <span class="month">{@sky.month.short_title()}</span>
+    <span class="shower">
+      if @sky.shower() > 0 { <Icon name={icons.sparkles}/> "{@sky.shower()}" } else { "–" }
+    </span>
+    if session.forecast.moves.get(turn) is some(some(_)) {
+      <span class="nudged" role="img" aria-label="A nudge in {@sky.month.title}"></span>
+    }
+    if @is_past {
+      <button
+        class="plain"
+        aria-label="Go back to {@sky.month.title}"
+        on.click={session.rewind(turn)}
+      >
+        <Icon name={icons.undo_2}/>
+      </button>
+    }
+  </li>
+}
