@@ -99,3 +99,9 @@ pub fn prepare(pen: Pen, height: F64) -> F64 {
 }
 
 fn pixels(length: F64) -> Int { (length * window.device_pixel_ratio).to_int_clamped(1) }
+
+// An arrowhead at `tip`, which points away from `tail`.
+pub fn arrowhead(pen: Pen, tail: Point, tip: Point, color: Color, width: F64 = 2.5) {
+  back = tip.angle_to(tail)
+  line(pen, [tip.orbit(11.0, back - 0.65), tip, tip.orbit(11.0, back + 0.65)], color, width: width)
+}

@@ -1,13 +1,29 @@
+// The chart, where a clump is nudged by dragging it, or by pressing it and then one of its arrows.
 import browser
-import ../picture/orrery
+import ../picture/chart
+import ../picture/handles
+import ../picture/orrery { Scene }
+import ../picture/point { Point }
 import ../session
+
+data Drag { pointer: Int, from: Point }
+
+var drag: Drag? = none
+var is_over_handle = false
+
+live scene = Scene { sky: session.sky, selected: session.selected, nudge: session.nudge }
 
 pub view Board() {
   <canvas
     id="chart"
     role="img"
-    aria-label="A chart of the solar system"
+    aria-label="A chart of the solar system in {session.sky.month.title}"
+    class.pressable={@is_over_handle and session.outcome == :playing}
     on.mount={await animate(element)}
+    on.pointerdown={press(event)}
+    on.pointermove={follow(event)}
+    on.pointerup={if @drag?.pointer == event.id { @drag = none }}
+    on.pointercancel={cancel_drag(event)}
   ></canvas>
 }
 
@@ -15,6 +31,36 @@ fn animate(canvas: HTMLCanvasElement) {
   pen = canvas.get_context("2d") else return
   loop {
     now = await Window.next_frame()
-    orrery.paint(pen, session.sky, now / 1000.0)
+    orrery.paint(pen, @scene, now / 1000.0)
   }
+}
+
+fn on_chart(event: PointerEvent) -> Point {
+  Point { x: event.x, y: event.y } * (chart.size / event.width)
+}
+
+fn press(event: PointerEvent) {
+  is_second_finger = @drag is some(held) and held.pointer != event.id
+  if event.button != 0 or is_second_finger { return }
+  match handles.nearest(session.sky, session.selected, on_chart(event)) {
+    some(:clump(place)) => {
+      session.select(place)
+      @drag = Drag { pointer: event.id, from: on_chart(event) }
+    }
+    some(:arrow(direction)) => session.aim(direction)
+    none => session.select(none)
+  }
+}
+
+fn follow(event: PointerEvent) {
+  @is_over_handle = handles.nearest(session.sky, session.selected, on_chart(event)) is not none
+  if @drag is some(held) and held.pointer == event.id {
+    session.aim(handles.drag_direction(held.from, on_chart(event)))
+  }
+}
+
+fn cancel_drag(event: PointerEvent) {
+  if @drag?.pointer != event.id { return }
+  @drag = none
+  session.aim(none)
 }

@@ -1,0 +1,2 @@
+canvas { touch-action: pinch-zoom; user-select: none; -webkit-tap-highlight-color: transparent; }
+.pressable { cursor: pointer; }

@@ -1,0 +1,100 @@
+import test_tabs { BrowserTab, css, open_blank_tab, wait }
+import ../picture/bodies
+import ../picture/brush { Color, rgb }
+import ../playing { advance, open_game, plan_first_nudge, showers, status }
+import ../rules/tracks { Place, Track }
+
+with test_tabs
+
+fn stop_point(track: Track, stop: Int) -> Point { chart.place_point(Place { track, stop }) }
+
+fn on_screen(tab: BrowserTab, point: Point) -> Point {
+  point * (tab.bounding_box(css("#chart")).width / chart.size)
+}
+
+fn move_to(tab: BrowserTab, point: Point) {
+  at = on_screen(tab, point)
+  tab.point_at(css("#chart"), at.x, at.y)
+}
+
+fn click_at(tab: BrowserTab, point: Point) {
+  move_to(tab, point)
+  tab.pointer_down()
+  tab.pointer_up()
+}
+
+fn color_at(tab: BrowserTab, point: Point) -> Color {
+  at = on_screen(tab, point)
+  found = tab.color_at(css("#chart"), at.x, at.y)
+  rgb(found.r, found.g, found.b)
+}
+
+// Reads the canvas beside where each stop's number would be.
+fn stops_with_dust(tab: BrowserTab) -> List<Text> {
+  wait(400ms)
+  var found = List<Text>()
+  for track in Track.all {
+    for stop in 0..track.length {
+      if color_at(tab, stop_point(track, stop) + Point { x: -12.0, y: 0.0 }) == bodies.dust_color {
+        found.push("{track.name} {stop}")
+      }
+    }
+  }
+
+  found
+}
+
+test "the chart has dust on just the stops that hold it, or that it's planned for" {
+  tab = open_game()
+  expect stops_with_dust(tab) == ["swift 1", "brisk 11", "steady 1"]
+  plan_first_nudge(tab)
+  expect stops_with_dust(tab) == ["swift 1", "brisk 11", "slow 1"]
+  tab.click("Outward")
+  advance(tab)
+  expect stops_with_dust(tab) == ["swift 4", "brisk 13", "steady 3"]
+}
+
+test "pressing a clump and then its arrow plans a nudge, and pressing empty space drops it" {
+  tab = open_game()
+  click_at(tab, stop_point(:steady, 1))
+  click_at(tab, stop_point(:slow, 1))
+  expect showers(tab) == "– 3 – 5 8"
+  click_at(tab, chart.center)
+  expect tab.is_visible("Wait until May") and tab.is_disabled("Outward")
+}
+
+test "a dragged clump follows the pointer until it's let go" {
+  tab = open_game()
+  move_to(tab, stop_point(:steady, 1))
+  tab.pointer_down()
+  move_to(tab, stop_point(:brisk, 1))
+  expect status(tab).contains("move to the Brisk track")
+  move_to(tab, stop_point(:steady, 1))
+  expect status(tab).contains("stay on the Steady track")
+  move_to(tab, stop_point(:slow, 1))
+  tab.pointer_up()
+  move_to(tab, chart.center)
+  expect status(tab).contains("move to the Slow track")
+}
+
+test "a clump can't be dragged into the sun" {
+  tab = open_game()
+  move_to(tab, stop_point(:swift, 1))
+  tab.pointer_down()
+  move_to(tab, chart.center)
+  tab.pointer_up()
+  expect status(tab).contains("stay on the Swift track")
+}
+
+test "a second finger doesn't disturb a drag, and an interrupted drag plans nothing" {
+  tab = open_blank_tab()
+  tab.add_touch_screen()
+  tab.visit("/")
+  (from, to) = (on_screen(tab, stop_point(:steady, 1)), on_screen(tab, stop_point(:slow, 1)))
+  tab.finger_down(css("#chart"), from.x, from.y)
+  tab.finger_move(css("#chart"), to.x, to.y)
+  tab.finger_down(css("#chart"), 20.0, 20.0, finger: 2)
+  expect tab.is_visible("Nudge, and go on to May")
+  tab.cancel_touch()
+  expect tab.is_visible("Wait until May")
+}
