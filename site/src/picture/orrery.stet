@@ -1,4 +1,5 @@
 // Paints the whole chart.
+import ../rules/puzzle { Puzzle }
 import ../rules/sky { Nudge, Sky }
 import ../rules/tracks { Place }
 import ./bodies
@@ -8,8 +9,9 @@ import ./guides
 import ./handles
 import ./lanes
 import ./point { Point }
+import ./targets
 
-pub data Scene { sky: Sky, selected: Place?, nudge: Nudge? }
+pub data Scene { puzzle: Puzzle, turn: Int, sky: Sky, selected: Place?, nudge: Nudge? }
 
 pub fn paint(pen: Pen, scene: Scene, seconds: F64) {
   sky = scene.sky
@@ -18,6 +20,8 @@ pub fn paint(pen: Pen, scene: Scene, seconds: F64) {
   lanes.paint_giant_track(pen, sky.giant)
   bodies.paint_sun(pen, seconds)
   lanes.paint_earth_track(pen)
+  targets.paint_nights(pen, scene.puzzle)
+  targets.paint_rings(pen, scene.puzzle, scene.turn, sky)
   guides.paint_courses(pen, sky, scene.selected, scene.nudge)
   bodies.paint_giant(pen, chart.giant_point(sky.giant))
   bodies.paint_earth(pen, chart.earth_point(sky.month))

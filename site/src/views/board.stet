@@ -11,7 +11,13 @@ data Drag { pointer: Int, from: Point }
 var drag: Drag? = none
 var is_over_handle = false
 
-live scene = Scene { sky: session.sky, selected: session.selected, nudge: session.nudge }
+live scene = Scene {
+  puzzle: session.game.puzzle,
+  turn: session.game.turn(),
+  sky: session.sky,
+  selected: session.selected,
+  nudge: session.nudge,
+}
 
 pub view Board() {
   <canvas

@@ -1,4 +1,5 @@
 import test_tabs { BrowserTab, css, open_blank_tab, wait }
+import ../friends { Friend }
 import ../picture/bodies
 import ../picture/brush { Color, rgb }
 import ../playing { advance, open_game, plan_first_nudge, showers, status }
@@ -97,4 +98,24 @@ test "a second finger doesn't disturb a drag, and an interrupted drag plans noth
   expect tab.is_visible("Nudge, and go on to May")
   tab.cancel_touch()
   expect tab.is_visible("Wait until May")
+}
+
+// A ring is dashed, so this looks along a short stretch of it.
+fn has_ring(tab: BrowserTab, at: Point, radius: F64, friend: Friend) -> Bool {
+  List.filled_by(8, step => at.orbit(radius, F64(step) * 0.07)).any(point => {
+    found = color_at(tab, point)
+    (found.red - friend.color.red).abs() < 30 and (found.green - friend.color.green).abs() < 30
+  })
+}
+
+test "each night's crossing and its ring are in its friend's color" {
+  tab = open_game()
+  wait(400ms)
+  below_label = Point { x: 0.0, y: 16.0 }
+  expect color_at(tab, stop_point(:slow, 2) + below_label) == Friend.mira.color
+  expect color_at(tab, stop_point(:brisk, 3) + below_label) == Friend.theo.color
+  expect has_ring(tab, stop_point(:slow, 1), 28.0, :mira)
+  expect has_ring(tab, stop_point(:brisk, 11), 31.0, :theo)
+  expect has_ring(tab, stop_point(:swift, 1), 34.0, :juno)
+  expect not has_ring(tab, stop_point(:slow, 0), 28.0, :mira)
 }

@@ -1,0 +1,14 @@
+import ./earth { Month }
+import ./giant { Giant }
+import ./helpers { at, clump_at, summer_puzzle }
+
+expect rendezvous(summer_puzzle().start, 3) == at(:brisk, 11)
+expect rendezvous(summer_puzzle().start, 5) is none
+
+test "dust that's left at a rendezvous always meets Earth on time, and whole" {
+  (month, planet, months) = (each(Month.all), Giant { stop: each(0..30) }, each(1..12))
+  place = rendezvous(Sky(month, planet, []), months) else return
+  var sky = Sky(month, planet, [clump_at(place.track, place.stop, 9)])
+  for _ in 0..months { sky = sky.after(none) }
+  expect sky.shower() == 9
+}
