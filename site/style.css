@@ -21,7 +21,7 @@
 .theo { --friend: rgb(104 232 184); }
 .juno { --friend: rgb(255 222 102); }
 
-h1, h2 { font-weight: 400; letter-spacing: 0; }
+h1, h2 { font-family: var(--font-heading); font-weight: 400; letter-spacing: 0; }
 h1 { font-size: 1.2rem; font-style: italic; color: var(--muted-foreground); }
 h2 { font-size: clamp(1.5rem, 2.4vw, 2.1rem); }
 button { touch-action: manipulation; }

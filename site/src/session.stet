@@ -1,4 +1,6 @@
 // The game that's being played, and the move that's being planned.
+import ./device { prefers_stillness }
+import ./picture/motion { Motion }
 import ./rules/game { Game }
 import ./rules/levels
 import ./rules/sky { Nudge }
@@ -10,6 +12,9 @@ pub var game = Game(@level.puzzle)
 // A nudge is only a plan until the month advances, so it can be tried against the forecast.
 pub var selected: Place? = none
 pub var nudge: Nudge? = none
+
+// A move is made at once, and this is the chart catching up with it.
+pub var motion: Motion? = none
 
 pub live sky = @game.sky()
 pub live outcome = @game.outcome()
@@ -42,10 +47,33 @@ pub fn nudge_toward(direction: Direction) -> Nudge? {
 }
 
 pub fn advance() {
-  if @game.play(@nudge) { select(none) }
+  month = Motion(@sky, @nudge)
+  if not @game.play(@nudge) { return }
+  select(none)
+  play_out(month)
+}
+
+action play_out(month: Motion) {
+  restart if running
+
+  if not prefers_stillness() { await animate(month) }
+}
+
+fn animate(month: Motion) {
+  @motion = month
+  start = await Window.next_frame()
+  loop {
+    seconds = (await Window.next_frame() - start) / 1000.0
+    if seconds >= month.duration() { break }
+    @motion = Motion { ..month, seconds }
+  }
+
+  @motion = none
 }
 
 pub fn rewind(turn: Size) {
+  play_out.stop()
+  @motion = none
   @game.rewind(turn)
   select(none)
 }

@@ -1,6 +1,6 @@
 // The sun, the planets and the dust. `seconds` is the time on the clock that keeps them stirring.
 import browser
-import ./brush { Pen, disc, glow, ink, label, line, rgb, trace_circle, white }
+import ./brush { Color, Pen, disc, glow, ink, label, line, rgb, trace_circle, white }
 import ./chart
 import ./point { Point }
 
@@ -19,7 +19,7 @@ pub fn paint_sun(pen: Pen, seconds: F64) {
 }
 
 pub fn paint_earth(pen: Pen, at: Point) {
-  radius = 23.0
+  radius = 26.0
   glow(pen, at, 58.0, earth_color.faded(0.7))
   disc(pen, at, radius, rgb(52, 132, 240))
   on_globe(pen, at, radius, () => {
@@ -72,4 +72,22 @@ pub fn paint_clump(pen: Pen, at: Point, grains: Int, seconds: F64) {
 
   disc(pen, at, radius, dust_color)
   label(pen, "{grains}", at, 23.0, ink)
+}
+
+// A tail that tapers away behind a moving clump.
+pub fn paint_wake(pen: Pen, wake: [Point], color: Color) {
+  for index in 1..wake.size {
+    share = F64(index) / F64(wake.size)
+    line(pen, wake[index - 1..], color.faded(0.07), width: 26.0 * share)
+  }
+}
+
+// Sparks fly from Earth while it's in the dust.
+pub fn paint_sparks(pen: Pen, at: Point, seconds: F64) {
+  for spark in 0..16 {
+    age = (seconds * 0.7 + F64(spark) * 0.29).floor_mod(1.0)
+    angle = F64(spark) * golden_angle
+    ends = [at.orbit(28.0 + 30.0 * age, angle), at.orbit(34.0 + 42.0 * age, angle)]
+    line(pen, ends, white.faded(1.0 - age), width: 2.5)
+  }
 }

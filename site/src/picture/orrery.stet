@@ -2,34 +2,67 @@
 import ../rules/puzzle { Puzzle }
 import ../rules/sky { Nudge, Sky }
 import ../rules/tracks { Place }
-import ./bodies
+import ./bodies { dust_color, giant_color }
 import ./brush { Pen }
 import ./chart
 import ./guides
 import ./handles
 import ./lanes
+import ./motion { Motion }
 import ./point { Point }
 import ./targets
 
-pub data Scene { puzzle: Puzzle, turn: Int, sky: Sky, selected: Place?, nudge: Nudge? }
+// While there's a `motion`, the chart is still on its way from the turn before.
+pub data Scene {
+  puzzle: Puzzle,
+  turn: Int,
+  sky: Sky,
+  selected: Place?,
+  nudge: Nudge?,
+  motion: Motion?,
+}
 
 pub fn paint(pen: Pen, scene: Scene, seconds: F64) {
-  sky = scene.sky
   _ = brush.prepare(pen, chart.size)
   lanes.paint_dust_tracks(pen)
-  lanes.paint_giant_track(pen, sky.giant)
+  lanes.paint_giant_track(pen, scene.motion?.sky.giant else scene.sky.giant)
   bodies.paint_sun(pen, seconds)
   lanes.paint_earth_track(pen)
   targets.paint_nights(pen, scene.puzzle)
+  match scene.motion {
+    some(motion) => paint_in_motion(pen, scene, motion, seconds)
+    none => paint_at_rest(pen, scene, seconds)
+  }
+}
+
+fn paint_in_motion(pen: Pen, scene: Scene, motion: Motion, seconds: F64) {
+  targets.paint_rings(pen, scene.puzzle, scene.turn - 1, motion.sky, months: motion.months())
+  paint_planets(pen, motion.sky, motion.months())
+  for clump in motion.clumps() {
+    bodies.paint_wake(pen, clump.wake, if clump.is_flung { giant_color } else { dust_color })
+    bodies.paint_clump(pen, clump.at, clump.grains, seconds)
+  }
+}
+
+fn paint_at_rest(pen: Pen, scene: Scene, seconds: F64) {
+  sky = scene.sky
   targets.paint_rings(pen, scene.puzzle, scene.turn, sky)
   guides.paint_courses(pen, sky, scene.selected, scene.nudge)
-  bodies.paint_giant(pen, chart.giant_point(sky.giant))
-  bodies.paint_earth(pen, chart.earth_point(sky.month))
+  paint_planets(pen, sky, 0.0)
+  if sky.shower() > 0 {
+    bodies.paint_sparks(pen, chart.earth_point(sky.month), seconds)
+  }
+
   for clump in sky.dust {
     bodies.paint_clump(pen, planned_point(scene, clump.place), clump.grains, seconds)
   }
 
   if scene.selected is some(place) { guides.paint_selection(pen, sky, place, scene.nudge) }
+}
+
+fn paint_planets(pen: Pen, sky: Sky, months: F64) {
+  bodies.paint_giant(pen, chart.giant_point(sky.giant, months: months))
+  bodies.paint_earth(pen, chart.earth_point(sky.month, months: months))
 }
 
 // A clump that's about to be nudged takes the place of its arrow.

@@ -1,5 +1,6 @@
 // The chart, where a clump is nudged by dragging it, or by pressing it and then one of its arrows.
 import browser
+import ../device { prefers_stillness }
 import ../picture/chart
 import ../picture/handles
 import ../picture/orrery { Scene }
@@ -17,6 +18,7 @@ live scene = Scene {
   sky: session.sky,
   selected: session.selected,
   nudge: session.nudge,
+  motion: session.motion,
 }
 
 pub view Board() {
@@ -37,7 +39,7 @@ fn animate(canvas: HTMLCanvasElement) {
   pen = canvas.get_context("2d") else return
   loop {
     now = await Window.next_frame()
-    orrery.paint(pen, @scene, now / 1000.0)
+    orrery.paint(pen, @scene, if prefers_stillness() { 0.0 } else { now / 1000.0 })
   }
 }
 

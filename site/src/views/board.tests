@@ -119,3 +119,18 @@ test "each night's crossing and its ring are in its friend's color" {
   expect has_ring(tab, stop_point(:swift, 1), 34.0, :juno)
   expect not has_ring(tab, stop_point(:slow, 0), 28.0, :mira)
 }
+
+test "undoing a month while it plays out puts the dust straight back" {
+  tab = open_game()
+  tab.click("Wait until May")
+  wait(200ms)
+  tab.click("Undo")
+  expect stops_with_dust(tab) == ["swift 1", "brisk 11", "steady 1"]
+}
+
+test "with reduced motion, the dust arrives at once" {
+  tab = open_game()
+  tab.set_reduced_motion(true)
+  tab.click("Wait until May")
+  expect stops_with_dust(tab) == ["swift 4", "brisk 13", "steady 3"]
+}
