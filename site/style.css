@@ -31,6 +31,7 @@ button { touch-action: manipulation; }
   grid-template-columns: minmax(0, 1fr);
   gap: 0.5rem;
   max-width: 42rem;
+  background: none;
   margin: auto;
   padding: 0.5rem 0.75rem 1.5rem;
 }

@@ -1,16 +1,20 @@
 import ./session
+import ./views/backdrop { Backdrop }
 import ./views/board { Board }
 import ./views/calendar { Calendar }
 import ./views/controls { Controls }
+import ./views/night { NightView }
 import ./views/promises { Promises }
 
 view Page() {
   <main class="observatory dark">
+    <Backdrop/>
     <header><h1>"Arrange a Meteor Shower"</h1></header>
     <Briefing/>
     <Board/>
     <Controls/>
     <Calendar/>
+    if session.motion is none and session.guest is some(guest) { <NightView guest={guest}/> }
   </main>
 }
 

@@ -1,5 +1,6 @@
 // The game that's being played, and the move that's being planned.
 import ./device { prefers_stillness }
+import ./friends { Friend }
 import ./picture/motion { Motion }
 import ./rules/game { Game }
 import ./rules/levels
@@ -15,6 +16,9 @@ pub var nudge: Nudge? = none
 
 // A move is made at once, and this is the chart catching up with it.
 pub var motion: Motion? = none
+
+// The friend whose promise has just been kept. No more months go by until their shower is seen.
+pub var guest: Friend? = none
 
 pub live sky = @game.sky()
 pub live outcome = @game.outcome()
@@ -48,10 +52,16 @@ pub fn nudge_toward(direction: Direction) -> Nudge? {
 
 pub fn advance() {
   month = Motion(@sky, @nudge)
-  if not @game.play(@nudge) { return }
+  if @guest is not none or not @game.play(@nudge) { return }
   select(none)
+  if @outcome is not :missed(_) {
+    @guest = @game.puzzle.night_on(@game.turn()).map(index => Friend.all[index])
+  }
+
   play_out(month)
 }
+
+pub fn stop_watching() { @guest = none }
 
 action play_out(month: Motion) {
   restart if running
@@ -74,6 +84,7 @@ fn animate(month: Motion) {
 pub fn rewind(turn: Size) {
   play_out.stop()
   @motion = none
+  @guest = none
   @game.rewind(turn)
   select(none)
 }

@@ -1,0 +1,54 @@
+// The view from the hill on a night when a promise is kept.
+import browser
+import widgets/dialog
+import ../device { prefers_stillness }
+import ../friends { Friend, shower_date }
+import ../picture/night_sky
+import ../rules/earth { crossing }
+import ../session
+
+pub view NightView(guest: Friend) {
+  live month = session.sky.month
+  live grains = session.sky.shower()
+
+  <dialog.Dialog class="night" aria-label="The night sky" on.close={session.stop_watching()}>
+    <canvas
+      id="night-sky"
+      role="img"
+      aria-label="Four friends on a hill watch meteors fall"
+      on.mount={await animate(element, guest)}
+    ></canvas>
+    <div class="caption {guest.name}">
+      <h2>"The {crossing(@month)?.shower else "meteors"}, {shower_date(@month)}"</h2>
+      <p class="strength">
+        "Earth runs through {@grains.with_noun("grain", "grains")} of comet dust."
+      </p>
+      <p class="remark">"“{remark(guest, @grains)}” says {guest.title}."</p>
+      <button class="primary" autofocus on.click={session.stop_watching()}>
+        "Back to the chart"
+      </button>
+    </div>
+  </dialog.Dialog>
+}
+
+table remark(friend: Friend, grains: Int) -> Str {
+  :mira | 0..=3 => "There! And another, over the pines!"
+  :mira | 4..=7 => "I've already run out of wishes,"
+  :mira | _     => "You might have warned me to bring an umbrella,"
+  :theo | 0..=3 => "I take back what I said about the cold,"
+  :theo | 4..=7 => "Once was luck. How are you doing this?"
+  :theo | _     => "Nobody at work is going to believe this,"
+  :juno | 0..=3 => "Just a few, and all for us,"
+  :juno | 4..=7 => "Let's stay until it gets light,"
+  :juno | _     => "The whole sky is falling! Same time next year?"
+}
+
+// With reduced motion, it's a still picture, like a long exposure.
+fn animate(canvas: HTMLCanvasElement, guest: Friend) {
+  pen = canvas.get_context("2d") else return
+  loop {
+    now = await Window.next_frame()
+    seconds = if prefers_stillness() { 0.0 } else { now / 1000.0 }
+    night_sky.paint(pen, session.sky.month, session.sky.shower(), guest, seconds)
+  }
+}

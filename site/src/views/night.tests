@@ -1,0 +1,47 @@
+import test_tabs { css, wait }
+import ../playing { advance, open_game, plan_first_nudge, standings, this_month }
+
+with test_tabs
+
+test "each kept promise plays out in the night sky, and other months don't" {
+  tab = open_game()
+  plan_first_nudge(tab)
+  advance(tab)
+  expect tab.is_visible("The Eta Aquariids, May 6")
+  expect tab.is_visible("Earth runs through 3 grains of comet dust.")
+  expect tab.color_at(css("#night-sky"), 5.0, 5.0).a == 255
+  tab.click("Back to the chart")
+  expect standings(tab) == ["Kept", "On course", "On course"]
+  advance(tab)
+  expect not tab.is_visible(css("#night-sky"))
+  advance(tab)
+  expect tab.is_visible("The Capricornids, July 30") and tab.has_text(css(".remark"), "Theo")
+  expect tab.is_visible("Earth runs through 5 grains of comet dust.")
+  tab.press("escape")
+  expect not tab.is_visible(css("#night-sky"))
+}
+
+test "a missed night has no show" {
+  tab = open_game()
+  advance(tab)
+  expect not tab.is_visible(css("#night-sky"))
+}
+
+test "hurrying through the months doesn't skip a shower" {
+  tab = open_game()
+  plan_first_nudge(tab)
+  for _ in 0..3 { tab.click(css("#advance")) }
+  wait(2s)
+  expect tab.is_visible(css("#night-sky"))
+  tab.click("Back to the chart")
+  expect this_month(tab) == "May"
+}
+
+test "a shower that's undone on its way never opens" {
+  tab = open_game()
+  plan_first_nudge(tab)
+  tab.click(css("#advance"))
+  tab.click("Undo")
+  wait(2s)
+  expect not tab.is_visible(css("#night-sky")) and this_month(tab) == "Apr"
+}
