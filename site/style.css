@@ -22,8 +22,9 @@
 .juno { --friend: rgb(255 222 102); }
 
 h1, h2 { font-family: var(--font-heading); font-weight: 400; letter-spacing: 0; }
-h1 { font-size: 1.2rem; font-style: italic; color: var(--muted-foreground); }
+h1 { margin-inline-end: auto; font-size: 1.2rem; font-style: italic; color: var(--muted-foreground); }
 h2 { font-size: clamp(1.5rem, 2.4vw, 2.1rem); }
+dialog.roomy { width: min(44rem, 100% - 1.5rem); max-width: none; }
 button { touch-action: manipulation; }
 
 .observatory {

@@ -1,4 +1,6 @@
+import icons { Icon }
 import ./session
+import ./views/atlas { Atlas }
 import ./views/backdrop { Backdrop }
 import ./views/board { Board }
 import ./views/calendar { Calendar }
@@ -9,7 +11,7 @@ import ./views/promises { Promises }
 view Page() {
   <main class="observatory dark">
     <Backdrop/>
-    <header><h1>"Arrange a Meteor Shower"</h1></header>
+    <Masthead/>
     <Briefing/>
     <Board/>
     <Controls/>
@@ -18,10 +20,22 @@ view Page() {
   </main>
 }
 
+view Masthead() {
+  var shows_atlas = false
+
+  <header>
+    <h1>"Arrange a Meteor Shower"</h1>
+    <button class="ghost" on.click={@shows_atlas = true}>
+      <Icon name={icons.telescope}/>"Skies"
+    </button>
+  </header>
+  if @shows_atlas { <Atlas on.close={@shows_atlas = false}/> }
+}
+
 view Briefing() {
   <section class="briefing">
     <div class="heading">
-      <h2>{session.level.title}</h2>
+      <h2>"{session.level_number}. {session.level.title}"</h2>
       <p class="score">
         "{session.game.nudge_count().with_noun("nudge", "nudges")} · par {session.level.par}"
       </p>

@@ -26,3 +26,16 @@ pub fn this_month(tab: BrowserTab) -> Text { tab.texts(css("[aria-current=true] 
 pub fn status(tab: BrowserTab) -> Text { tab.texts(css(".controls [role=status]")).join("") }
 
 pub fn score(tab: BrowserTab) -> Text { tab.texts(css(".score")).join("") }
+
+// Advances by that many months, and comes back from any shower but the last month's.
+pub fn pass_months(tab: BrowserTab, months: Int) {
+  for _ in 0..months {
+    if tab.is_visible("Back to the chart") { tab.click("Back to the chart") }
+    advance(tab)
+  }
+}
+
+pub fn choose_sky(tab: BrowserTab, number: Int) {
+  tab.click("Skies")
+  tab.click(css("[aria-label^='Sky {number},']"))
+}

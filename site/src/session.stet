@@ -1,13 +1,20 @@
 // The game that's being played, and the move that's being planned.
+import storage
 import ./device { prefers_stillness }
 import ./friends { Friend }
 import ./picture/motion { Motion }
 import ./rules/game { Game }
-import ./rules/levels
+import ./rules/levels { LevelNumber }
+import ./rules/progress { Progress, stars_for }
 import ./rules/sky { Nudge }
 import ./rules/tracks { Direction, Place }
 
-pub var level = levels.numbered(1)
+live saved = storage.slot("progress", Progress {})
+pub live progress = @saved.value
+
+// Another tab may open another level, so the saved one is only read when the page loads.
+pub var level_number: LevelNumber = @progress.level
+pub live level = levels.numbered(@level_number)
 pub var game = Game(@level.puzzle)
 
 // A nudge is only a plan until the month advances, so it can be tried against the forecast.
@@ -22,6 +29,7 @@ pub var guest: Friend? = none
 
 pub live sky = @game.sky()
 pub live outcome = @game.outcome()
+pub live stars = stars_for(@game.nudge_count(), @level.par)
 
 // The game as it would be after the planned move.
 pub live forecast = with_move(@game, @nudge)
@@ -58,7 +66,13 @@ pub fn advance() {
     @guest = @game.puzzle.night_on(@game.turn()).map(index => Friend.all[index])
   }
 
+  if @outcome == :won { save_win() }
   play_out(month)
+}
+
+fn save_win() {
+  (number, earned) = (@level_number, @stars)
+  @saved.change(it => it.record_win(number, earned))
 }
 
 pub fn stop_watching() { @guest = none }
@@ -92,3 +106,12 @@ pub fn rewind(turn: Size) {
 pub fn undo() {
   if @game.turn() > 0 { rewind(@game.turn() - 1) }
 }
+
+pub fn open_level(number: LevelNumber) {
+  @level_number = number
+  @game = Game(@level.puzzle)
+  rewind(0)
+  @saved.change(it => it.level = number)
+}
+
+pub fn open_next_level() { open_level(@level_number + 1) }

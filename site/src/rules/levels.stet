@@ -16,12 +16,15 @@ pub fn numbered(number: LevelNumber) -> Level {
   if number <= charted.size { return charted[number - 1] }
   par = if number % 2 == 1 { 3 } else { 4 }
   Level {
-    title: "Uncharted",
+    title: title_of(number),
     advice: "Nobody has charted this sky, but there is a way to keep all three nights.",
     par,
     puzzle: generate(number, 3, par),
   }
 }
+
+// This is much quicker than making up the level.
+pub fn title_of(number: LevelNumber) -> Text { charted.get(number - 1)?.title else "Uncharted" }
 
 fn clump(track: Track, stop: Int, grains: Grains) -> Clump {
   Clump { place: Place { track, stop }, grains }
@@ -32,7 +35,7 @@ fn night(turn: Size, grains: Grains) -> Night { Night { turn, grains } }
 pub const charted: List<Level> = [
   Level {
     title: "First Light",
-    advice: "Two nights are already on course. For May, nudge the clump of 3 outward, onto the Slow track.",
+    advice: "You've promised three friends a meteor shower. Dust in a dashed ring will meet Earth on that color's night, so drag the clump of 3 into the pink ring.",
     par: 1,
     puzzle: Puzzle {
       start: Sky(:april, Giant { stop: 4 }, [
@@ -43,7 +46,7 @@ pub const charted: List<Level> = [
   },
   Level {
     title: "Worth the Wait",
-    advice: "Waiting costs nothing. The clump of 5 can make December, if you pick the right month to nudge it.",
+    advice: "Waiting costs nothing. Let months go by until the clump of 5 is beside the green ring.",
     par: 1,
     puzzle: Puzzle {
       start: Sky(:august, Giant { stop: 16 }, [

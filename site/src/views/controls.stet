@@ -1,13 +1,11 @@
 // The buttons that plan a move and make it.
 import icons { Icon }
-import ../friends { Friend }
-import ../rules/sky { Nudge }
 import ../rules/tracks { Direction }
 import ../session
+import ./wording { situation }
 
 pub view Controls() {
   live is_playing = session.outcome == :playing
-  live next_month = session.sky.month.plus(1).title
 
   <section class="controls" aria-label="Your move">
     <p role="status">{situation()}</p>
@@ -30,14 +28,11 @@ pub view Controls() {
         <Aim direction={:outward}>"Outward"</Aim>
       </div>
     </div>
-    <button id="advance" class="primary" disabled={not @is_playing} on.click={session.advance()}>
-      if session.nudge is none {
-        "Wait until {@next_month}"
-      } else {
-        "Nudge, and go on to {@next_month}"
-      }
-      <Icon name={icons.arrow_right}/>
-    </button>
+    if session.outcome == :won and session.guest is none {
+      <button class="primary" autofocus on.click={session.open_next_level()}>"Next sky"</button>
+    } else {
+      <Advance/>
+    }
     <div class="tools">
       <button class="ghost" disabled={session.game.turn() == 0} on.click={session.undo()}>
         <Icon name={icons.undo_2}/>"Undo"
@@ -59,30 +54,20 @@ view Aim(direction: Direction, children: view()) {
   </button>
 }
 
-fn situation() -> Text {
-  match session.outcome {
-    :won => "All three promises are kept."
-    :missed(index) => {
-      promised = session.game.puzzle.nights[index].grains
-      fell = if session.sky.shower() == 0 { "none" } else { "only {session.sky.shower()}" }
-      "{Friend.all[index].title} was promised {promised} grains, and {fell} fell. Undo, or pick a month in the calendar to go back to."
+view Advance() {
+  live next_month = session.sky.month.plus(1).title
+
+  <button
+    id="advance"
+    class="primary"
+    disabled={session.outcome != :playing}
+    on.click={session.advance()}
+  >
+    if session.nudge is none {
+      "Wait until {@next_month}"
+    } else {
+      "Nudge, and go on to {@next_month}"
     }
-    :playing => plan(session.nudge) else "Pick a clump to nudge, or let a month go by."
-  }
-}
-
-// What the coming month will do to the selected clump.
-fn plan(nudge: Nudge?) -> Text? {
-  clump = try session.sky.clump_at(try session.selected)
-  trip = sky.journey(clump, nudge, session.sky.giant)
-  track = trip.start.track
-  verb = if nudge is none { "stay on" } else { "move to" }
-  fate = match trip.pieces {
-    [first, second] => " Then the giant will split it into {first.grains} and {second.grains}."
-    [whole] if trip.is_flung =>
-      " Then the giant will fling it to the {whole.place.track.title} track."
-    else => ""
-  }
-
-  "The clump of {clump.grains} will {verb} the {track.title} track, and go {track.steps.with_noun("stop", "stops")}.{fate}"
+    <Icon name={icons.arrow_right}/>
+  </button>
 }

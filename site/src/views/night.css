@@ -34,3 +34,20 @@ canvas { position: absolute; inset: 0; width: 100%; height: 100%; }
 h2, p, button { margin: 0; }
 .strength { color: var(--muted-foreground); }
 .remark { margin-bottom: 0.5rem; color: var(--friend); font: italic 1.15rem var(--font-heading); }
+
+.verdict {
+  position: absolute;
+  inset: 34% 1rem auto;
+  display: grid;
+  justify-items: center;
+  font-size: 2.6rem;
+  text-align: center;
+  text-shadow: 0 1px 12px #040618;
+}
+
+.verdict p { font: clamp(1.15rem, 2.4vw, 1.7rem) var(--font-heading); text-wrap: balance; }
+
+/* The shower has the sky to itself for a moment. */
+@media (prefers-reduced-motion: no-preference) {
+  .verdict { animation: dusk 1s 1.2s backwards; }
+}

@@ -6,9 +6,12 @@ import ../friends { Friend, shower_date }
 import ../picture/night_sky
 import ../rules/earth { crossing }
 import ../session
+import ./rating { Rating }
+import ./wording { verdict }
 
 pub view NightView(guest: Friend) {
   live month = session.sky.month
+  live is_won = session.outcome == :won
   live grains = session.sky.shower()
 
   <dialog.Dialog class="night" aria-label="The night sky" on.close={session.stop_watching()}>
@@ -24,10 +27,22 @@ pub view NightView(guest: Friend) {
         "Earth runs through {@grains.with_noun("grain", "grains")} of comet dust."
       </p>
       <p class="remark">"“{remark(guest, @grains)}” says {guest.title}."</p>
-      <button class="primary" autofocus on.click={session.stop_watching()}>
-        "Back to the chart"
-      </button>
+      <div class="row">
+        <button
+          class.primary={not @is_won}
+          autofocus={not @is_won}
+          on.click={session.stop_watching()}
+        >
+          "Back to the chart"
+        </button>
+        if @is_won {
+          <button class="primary" autofocus on.click={session.open_next_level()}>"Next sky"</button>
+        }
+      </div>
     </div>
+    if @is_won {
+      <div class="verdict"><Rating stars={session.stars}/><p>{verdict()}</p></div>
+    }
   </dialog.Dialog>
 }
 

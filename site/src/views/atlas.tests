@@ -1,0 +1,72 @@
+import test_tabs { BrowserTab, css }
+import ../playing {
+  choose_sky, open_game, pass_months, plan_first_nudge, score, status, this_month,
+}
+
+with test_tabs
+
+// The clump of 3 has had its night by May, so nudging it again is a waste.
+fn win_with_two_nudges(tab: BrowserTab) {
+  plan_first_nudge(tab)
+  pass_months(tab, 2)
+  tab.click("Clump of 3 at Slow stop 3")
+  tab.click("Inward")
+  pass_months(tab, 2)
+}
+
+test "a win in par earns three stars, which a reload keeps along with the next sky" {
+  set_time_limit(120s)
+  tab = open_game()
+  plan_first_nudge(tab)
+  pass_months(tab, 4)
+  expect tab.texts(css(".verdict p"))
+    == ["Three promises kept, with 1 nudge. It can't be done in fewer."]
+  expect tab.count(css(".verdict .earned")) == 3
+  tab.click("Next sky")
+  expect this_month(tab) == "Aug" and score(tab) == "0 nudges · par 1"
+  tab.reload()
+  expect tab.is_visible("2. Worth the Wait")
+  tab.click("Skies")
+  expect tab.is_visible("Sky 1, First Light, 3 of 3 stars")
+  expect tab.is_visible("Sky 2, Worth the Wait, 0 of 3 stars")
+}
+
+test "a wasteful win earns fewer stars, and doesn't replace a better one" {
+  set_time_limit(120s)
+  tab = open_game()
+  plan_first_nudge(tab)
+  pass_months(tab, 4)
+  tab.click("Back to the chart")
+  tab.click("Start over")
+  win_with_two_nudges(tab)
+  expect tab.count(css(".verdict .earned")) == 2
+  tab.click("Back to the chart")
+  expect status(tab) == "Three promises kept, with 2 nudges. It can be done in 1."
+  tab.click("Skies")
+  expect tab.is_visible("Sky 1, First Light, 3 of 3 stars")
+}
+
+test "changing skies in the middle of a move leaves nothing of it behind" {
+  tab = open_game()
+  plan_first_nudge(tab)
+  tab.click(css("#advance"))
+  choose_sky(tab, 2)
+  pass_months(tab, 1)
+  expect this_month(tab) == "Sep" and score(tab) == "0 nudges · par 1"
+  expect not tab.is_visible(css("#night-sky"))
+}
+
+test "a second tab's sky doesn't disturb the first's game" {
+  (first, second) = (open_game(), open_game())
+  plan_first_nudge(first)
+  choose_sky(second, 13)
+  expect second.is_visible("13. Uncharted") and score(second) == "0 nudges · par 3"
+  expect first.is_visible("1. First Light") and first.is_visible("Nudge, and go on to May")
+}
+
+test "progress that can't be read starts from the first sky" {
+  tab = open_game()
+  tab.store(:local, "progress", `{"level": 0}`)
+  tab.reload()
+  expect tab.is_visible("1. First Light")
+}
