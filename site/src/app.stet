@@ -16,7 +16,7 @@ view Page() {
     <Board/>
     <Controls/>
     <Calendar/>
-    if session.motion is none and session.guest is some(guest) { <NightView guest={guest}/> }
+    if session.watching is some(guest) { <NightView guest={guest}/> }
   </main>
 }
 

@@ -1,6 +1,6 @@
 // The game that's being played, and the move that's being planned.
 import storage
-import ./device { prefers_stillness }
+import ./frames { prefers_stillness }
 import ./friends { Friend }
 import ./picture/motion { Motion }
 import ./rules/game { Game }
@@ -26,6 +26,7 @@ pub var motion: Motion? = none
 
 // The friend whose promise has just been kept. No more months go by until their shower is seen.
 pub var guest: Friend? = none
+pub live watching: Friend? = if @motion is none { @guest } else { none }
 
 pub live sky = @game.sky()
 pub live outcome = @game.outcome()

@@ -1,4 +1,4 @@
-// Paints a shower as it's seen from the ground.
+// Paints a shower as it's seen from the ground, in three layers. Only the middle one moves.
 import browser
 import ../friends { Friend }
 import ../rules/earth { Month }
@@ -17,18 +17,22 @@ table horizon_color(month: Month) -> Color {
   else                  => rgb(84, 116, 184)
 }
 
-pub fn paint(pen: Pen, month: Month, grains: Int, guest: Friend, seconds: F64) {
+pub fn paint_background(pen: Pen, month: Month) {
   width = brush.prepare(pen, height)
   paint_air(pen, width, month)
   stars.paint_milky_way(pen, width, (F64(Int(month)) - 5.5) * 0.07 + 0.2)
-  stars.paint_stars(pen, width, 420.0, seconds)
+  stars.paint_stars(pen, width, 420.0)
+}
+
+pub fn paint_shower(pen: Pen, month: Month, grains: Int, guest: Friend, seconds: F64) {
+  width = brush.prepare(pen, height)
   radiant = Point { x: width * (0.35 + 0.3 * noise(Int(month), 30)), y: 75.0 }
-  meteors.paint(
-    pen,
-    meteors.in_flight(grains, radiant, min(width * 0.3, 200.0), seconds),
-    guest.color,
-  )
-  hilltop.paint(pen, width, height, guest)
+  shower = meteors.in_flight(grains, radiant, min(width * 0.3, 200.0), seconds)
+  meteors.paint(pen, shower, guest.color)
+}
+
+pub fn paint_foreground(pen: Pen, guest: Friend) {
+  hilltop.paint(pen, brush.prepare(pen, height), height, guest)
 }
 
 fn paint_air(pen: Pen, width: F64, month: Month) {

@@ -10,12 +10,11 @@ pub fn noise(item: Int, aspect: Int) -> F64 {
 
 const colors = [white, rgb(190, 210, 255), rgb(255, 226, 196)]
 
-pub fn paint_stars(pen: Pen, width: F64, height: F64, seconds: F64) {
+pub fn paint_stars(pen: Pen, width: F64, height: F64) {
   for star in 0..(width * height / 1700.0).to_int_clamped(0, 900) {
     at = Point { x: noise(star, 1) * width, y: noise(star, 2) * height }
     brightness = noise(star, 3).powi(7)
-    twinkle = 0.8 + 0.2 * (seconds * (1.0 + 2.0 * noise(star, 4)) + F64(star)).sin()
-    color = colors[star % colors.size].faded((0.45 + 0.55 * brightness) * twinkle)
+    color = colors[star % colors.size].faded(0.4 + 0.6 * brightness)
     disc(pen, at, 0.55 + 0.9 * brightness, color)
     if brightness > 0.7 { glow(pen, at, 6.0, color.faded(0.5)) }
   }

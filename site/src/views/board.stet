@@ -1,6 +1,7 @@
 // The chart, where a clump is nudged by dragging it, or by pressing it and then one of its arrows.
 import browser
-import ../device { prefers_stillness }
+import ../frames { paint_each_frame }
+import ../picture/brush { Pen }
 import ../picture/chart
 import ../picture/handles
 import ../picture/orrery { Scene }
@@ -27,7 +28,7 @@ pub view Board() {
     role="img"
     aria-label="A chart of the solar system in {session.sky.month.title}"
     class.pressable={@is_over_handle and session.outcome == :playing}
-    on.mount={await animate(element)}
+    on.mount={await paint_each_frame(element, (pen, seconds) => paint(pen, seconds))}
     on.pointerdown={press(event)}
     on.pointermove={follow(event)}
     on.pointerup={if @drag?.pointer == event.id { @drag = none }}
@@ -35,12 +36,8 @@ pub view Board() {
   ></canvas>
 }
 
-fn animate(canvas: HTMLCanvasElement) {
-  pen = canvas.get_context("2d") else return
-  loop {
-    now = await Window.next_frame()
-    orrery.paint(pen, @scene, if prefers_stillness() { 0.0 } else { now / 1000.0 })
-  }
+fn paint(pen: Pen, seconds: F64) {
+  if session.watching is none { orrery.paint(pen, @scene, seconds) }
 }
 
 fn on_chart(event: PointerEvent) -> Point {

@@ -1,10 +1,10 @@
 // The view from the hill on a night when a promise is kept.
 import browser
 import widgets/dialog
-import ../device { prefers_stillness }
+import ../frames { paint_at_each_size, paint_each_frame }
 import ../friends { Friend, shower_date }
 import ../picture/night_sky
-import ../rules/earth { crossing }
+import ../rules/earth { Month, crossing }
 import ../session
 import ./rating { Rating }
 import ./wording { verdict }
@@ -15,12 +15,7 @@ pub view NightView(guest: Friend) {
   live grains = session.sky.shower()
 
   <dialog.Dialog class="night" aria-label="The night sky" on.close={session.stop_watching()}>
-    <canvas
-      id="night-sky"
-      role="img"
-      aria-label="Four friends on a hill watch meteors fall"
-      on.mount={await animate(element, guest)}
-    ></canvas>
+    <Scenery month={@month} grains={@grains} guest={guest}/>
     <div class="caption {guest.name}">
       <h2>"The {crossing(@month)?.shower else "meteors"}, {shower_date(@month)}"</h2>
       <p class="strength">
@@ -46,6 +41,24 @@ pub view NightView(guest: Friend) {
   </dialog.Dialog>
 }
 
+view Scenery(month: Month, grains: Int, guest: Friend) {
+  <div role="img" aria-label="Four friends on a hill watch meteors fall">
+    <canvas
+      id="night-sky"
+      on.mount={await paint_at_each_size(element, pen => night_sky.paint_background(pen, month))}
+    ></canvas>
+    <canvas
+      id="meteors"
+      on.mount={await paint_each_frame(element, (pen, seconds) => {
+        night_sky.paint_shower(pen, month, grains, guest, seconds)
+      })}
+    ></canvas>
+    <canvas
+      on.mount={await paint_at_each_size(element, pen => night_sky.paint_foreground(pen, guest))}
+    ></canvas>
+  </div>
+}
+
 table remark(friend: Friend, grains: Int) -> Str {
   :mira | 0..=3 => "There! And another, over the pines!"
   :mira | 4..=7 => "I've already run out of wishes,"
@@ -56,14 +69,4 @@ table remark(friend: Friend, grains: Int) -> Str {
   :juno | 0..=3 => "Just a few, and all for us,"
   :juno | 4..=7 => "Let's stay until it gets light,"
   :juno | _     => "The whole sky is falling! Same time next year?"
-}
-
-// With reduced motion, it's a still picture, like a long exposure.
-fn animate(canvas: HTMLCanvasElement, guest: Friend) {
-  pen = canvas.get_context("2d") else return
-  loop {
-    now = await Window.next_frame()
-    seconds = if prefers_stillness() { 0.0 } else { now / 1000.0 }
-    night_sky.paint(pen, session.sky.month, session.sky.shower(), guest, seconds)
-  }
 }
