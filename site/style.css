@@ -2,7 +2,7 @@
 
 @palette { color: #6f78e8 }
 
-:root, .dark {
+:root:has(.dark), .dark {
   --background: #070a1c;
   --foreground: #e9ecff;
   --card: #111634;
