@@ -7,6 +7,7 @@ import ./views/calendar { Calendar }
 import ./views/controls { Controls }
 import ./views/night { NightView }
 import ./views/promises { Promises }
+import ./views/wording { nudges_text }
 
 view Page() {
   <main class="observatory dark">
@@ -36,9 +37,7 @@ view Briefing() {
   <section class="briefing">
     <div class="heading">
       <h2>"{session.level_number}. {session.level.title}"</h2>
-      <p class="score">
-        "{session.game.nudge_count().with_noun("nudge", "nudges")} · par {session.level.par}"
-      </p>
+      <p class="score">"{nudges_text(session.game.nudge_count())} · par {session.level.par}"</p>
     </div>
     <p class="advice">{session.level.advice}</p>
     <Promises/>

@@ -1,6 +1,7 @@
 import test_tabs { css, role }
 import ./playing {
-  advance, open_game, plan_first_nudge, score, showers, standings, status, this_month,
+  advance, choose_sky, open_game, pass_months, plan_first_nudge, score, showers, standings, status,
+  this_month,
 }
 
 with test_tabs
@@ -60,4 +61,28 @@ test "going back in the calendar returns the nudges made since" {
   expect score(tab) == "1 nudge · par 1" and tab.is_visible(role(:img, "A nudge in April"))
   tab.click("Go back to April")
   expect score(tab) == "0 nudges · par 1" and not tab.is_visible(role(:img, "A nudge in April"))
+}
+
+test "a hint plans its nudge, and goes once the plan changes" {
+  tab = open_game()
+  tab.click("Hint")
+  expect status(tab) == "Nudge the clump of 3 outward, as shown. It takes 1 nudge from here."
+  expect showers(tab) == "– 3 – 5 8"
+  tab.click("Inward")
+  expect status(tab) == "The clump of 3 will move to the Brisk track, and go 2 stops."
+}
+
+test "a hint says when to wait, and when it's too late" {
+  tab = open_game()
+  choose_sky(tab, 2)
+  tab.click("Clump of 5 at Swift stop 9")
+  tab.click("Outward")
+  tab.click("Hint")
+  expect status(tab) == "Wait this month. It takes 1 nudge from here."
+  expect tab.is_visible("Wait until September")
+  pass_months(tab, 4)
+  tab.click("Hint")
+  expect status(tab) == "From here it can't be done in 1 nudge. Go back to October."
+  tab.click("Go back to October")
+  expect this_month(tab) == "Oct"
 }

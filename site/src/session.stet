@@ -4,6 +4,7 @@ import ./frames { prefers_stillness }
 import ./friends { Friend }
 import ./picture/motion { Motion }
 import ./rules/game { Game }
+import ./rules/hint { Hint, hint_for }
 import ./rules/levels { LevelNumber }
 import ./rules/progress { Progress, stars_for }
 import ./rules/sky { Nudge }
@@ -20,6 +21,9 @@ pub var game = Game(@level.puzzle)
 // A nudge is only a plan until the month advances, so it can be tried against the forecast.
 pub var selected: Place? = none
 pub var nudge: Nudge? = none
+
+// A hint is shown until the plan changes.
+pub var hint: Hint? = none
 
 // A move is made at once, and this is the chart catching up with it.
 pub var motion: Motion? = none
@@ -42,11 +46,12 @@ fn with_move(take trial: Game, move: Nudge?) -> Game {
 
 pub fn select(place: Place?) {
   @selected = if @outcome == :playing { place } else { none }
-  @nudge = none
+  aim(none)
 }
 
 // Plans a nudge for the selected clump, or with none, plans to leave it alone.
 pub fn aim(direction: Direction?) {
+  @hint = none
   @nudge = if direction is some(side) { nudge_toward(side) } else { none }
 }
 
@@ -57,6 +62,15 @@ pub fn toggle_aim(direction: Direction) {
 pub fn nudge_toward(direction: Direction) -> Nudge? {
   wanted = Nudge { from: try @selected, direction }
   if @sky.allows(wanted) { wanted } else { none }
+}
+
+// This plans the hint's move, and leaves it to the player to make.
+pub fn ask_for_hint() {
+  found = hint_for(@game, @level.par)
+  move: Nudge? = if found is some(:play(suggested, _)) { suggested } else { none }
+  select(move?.from)
+  aim(move?.direction)
+  @hint = found
 }
 
 pub fn advance() {

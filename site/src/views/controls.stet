@@ -40,6 +40,9 @@ pub view Controls() {
       <button class="ghost" disabled={session.game.turn() == 0} on.click={session.rewind(0)}>
         <Icon name={icons.rotate_ccw}/>"Start over"
       </button>
+      <button class="ghost" disabled={session.outcome == :won} on.click={session.ask_for_hint()}>
+        <Icon name={icons.lightbulb}/>"Hint"
+      </button>
     </div>
   </section>
 }

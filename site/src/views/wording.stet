@@ -1,17 +1,34 @@
 // The sentences that say how the game stands.
 import ../friends { Friend }
+import ../rules/hint { Hint }
 import ../rules/sky { Nudge }
 import ../session
 
 pub fn situation() -> Text {
+  if session.hint is some(given) { return explain(given) }
   match session.outcome {
     :won => verdict()
     :missed(index) => {
       promised = session.game.puzzle.nights[index].grains
       fell = if session.sky.shower() == 0 { "none" } else { "only {session.sky.shower()}" }
-      "{Friend.all[index].title} was promised {promised} grains, and {fell} fell. Undo, or pick a month in the calendar to go back to."
+      "{Friend.all[index].title} was promised {promised.with_noun("grain", "grains")}, and {fell} fell. Undo, or go back in the calendar."
     }
     :playing => plan(session.nudge) else "Pick a clump to nudge, or let a month go by."
+  }
+}
+
+fn explain(given: Hint) -> Text {
+  match given {
+    :play(none, 0) => "Just wait. Everything is on course."
+    :play(none, left) => "Wait this month. It takes {nudges_text(left)} from here."
+    :play(some(nudge), left) => {
+      clump = session.sky.clump_at(nudge.from) else panic("a hint only nudges a clump")
+      "Nudge the clump of {clump.grains} {nudge.direction.name}, as shown. It takes {nudges_text(left)} from here."
+    }
+    :go_back(turn) => {
+      month = session.game.puzzle.month_on(turn)
+      "From here it can't be done in {nudges_text(session.level.par)}. Go back to {month.title}."
+    }
   }
 }
 
@@ -34,5 +51,7 @@ fn plan(nudge: Nudge?) -> Text? {
 pub fn verdict() -> Text {
   (nudges, par) = (session.game.nudge_count(), session.level.par)
   comparison = if nudges <= par { "It can't be done in fewer." } else { "It can be done in {par}." }
-  "Three promises kept, with {nudges.with_noun("nudge", "nudges")}. {comparison}"
+  "Three promises kept, with {nudges_text(nudges)}. {comparison}"
 }
+
+pub fn nudges_text(count: Int) -> Text { count.with_noun("nudge", "nudges") }
