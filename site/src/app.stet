@@ -1,16 +1,18 @@
 import icons { Icon }
+import ./keys
 import ./session
 import ./views/atlas { Atlas }
 import ./views/backdrop { Backdrop }
 import ./views/board { Board }
 import ./views/calendar { Calendar }
 import ./views/controls { Controls }
+import ./views/help { Help }
 import ./views/night { NightView }
 import ./views/promises { Promises }
 import ./views/wording { nudges_text }
 
 view Page() {
-  <main class="observatory dark">
+  <main class="observatory dark" on.keydown={keys.press(event)}>
     <Backdrop/>
     <Masthead/>
     <Briefing/>
@@ -23,14 +25,19 @@ view Page() {
 
 view Masthead() {
   var shows_atlas = false
+  var shows_help = false
 
   <header>
     <h1>"Arrange a Meteor Shower"</h1>
     <button class="ghost" on.click={@shows_atlas = true}>
       <Icon name={icons.telescope}/>"Skies"
     </button>
+    <button class="ghost icon" aria-label="How to play" on.click={@shows_help = true}>
+      <Icon name={icons.circle_question_mark}/>
+    </button>
   </header>
   if @shows_atlas { <Atlas on.close={@shows_atlas = false}/> }
+  if @shows_help { <Help on.close={@shows_help = false}/> }
 }
 
 view Briefing() {

@@ -1,0 +1,36 @@
+import widgets/shortcuts { Command }
+import ./session
+
+pub type Shortcut = next_clump | previous_clump | inward | outward | advance | undo | hint
+
+pub const commands: List<Command<Shortcut>> = [
+  Command { id: :next_clump, label: "Pick the next clump", keys: "right" },
+  Command { id: :previous_clump, label: "Pick the one before", keys: "left" },
+  Command { id: :inward, label: "Plan a nudge inward", keys: "i" },
+  Command { id: :outward, label: "Plan a nudge outward", keys: "o" },
+  Command { id: :advance, label: "Go on to the next month", keys: "n" },
+  Command { id: :undo, label: "Undo", keys: "u" },
+  Command { id: :hint, label: "Hint", keys: "h" },
+]
+
+var listener = shortcuts.Listener()
+
+pub fn press(event: KeyEvent) {
+  shortcut = @listener.press(event, commands) else return
+  match shortcut {
+    :next_clump => step_selection(1)
+    :previous_clump => step_selection(-1)
+    :inward => session.toggle_aim(:inward)
+    :outward => session.toggle_aim(:outward)
+    :advance => session.advance()
+    :undo => session.undo()
+    :hint => session.ask_for_hint()
+  }
+}
+
+fn step_selection(step: Int) {
+  dust = session.sky.dust
+  current = dust.find_where(clump => session.selected == clump.place)
+  index = if current is some(at) { at + step } else { min(step, 0) }
+  session.select(dust[index.floor_mod(dust.size)].place)
+}

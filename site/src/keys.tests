@@ -1,0 +1,28 @@
+import test_tabs { wait }
+import ./playing { open_game, status, this_month }
+
+with test_tabs
+
+test "a move can be made and undone from the keyboard, but not behind the night sky" {
+  tab = open_game()
+  tab.press("u")
+  tab.press("left")
+  expect status(tab).starts_with("The clump of 8")
+  for key in ["right", "o", "n"] { tab.press(key) }
+  wait(2s)
+  tab.press("u")
+  expect tab.is_visible("The Eta Aquariids, May 6")
+  tab.press("enter")
+  expect this_month(tab) == "May"
+  tab.press("u")
+  expect this_month(tab) == "Apr"
+}
+
+test "the help lists the keys, which do nothing while it's open" {
+  tab = open_game()
+  tab.click("How to play")
+  expect tab.is_visible("Go on to the next month")
+  tab.press("n")
+  tab.click("Close")
+  expect this_month(tab) == "Apr"
+}
