@@ -26,3 +26,11 @@ test "the help lists the keys, which do nothing while it's open" {
   tab.click("Close")
   expect this_month(tab) == "Apr"
 }
+
+test "the keys still work after a miss has disabled the button that had the focus" {
+  tab = open_game()
+  tab.click("Wait until May")
+  wait(2s)
+  tab.press("u")
+  expect this_month(tab) == "Apr"
+}

@@ -37,3 +37,9 @@ pub fn drag_direction(from: Point, to: Point) -> Direction? {
   if outward.abs() < drag_distance { return none }
   if outward > 0.0 { :outward } else { :inward }
 }
+
+// Where a drag would have begun, to have brought a clump one track in `direction` to `point`.
+pub fn drag_origin(point: Point, direction: Direction) -> Point {
+  back = if direction == :inward { 2.0 } else { -2.0 }
+  point.orbit(back * drag_distance, chart.center.angle_to(point))
+}

@@ -70,3 +70,11 @@ test "progress that can't be read starts from the first sky" {
   tab.reload()
   expect tab.is_visible("1. First Light")
 }
+
+test "choosing the sky that's being played doesn't lose the game" {
+  tab = open_game()
+  choose_sky(tab, 2)
+  pass_months(tab, 1)
+  choose_sky(tab, 2)
+  expect this_month(tab) == "Sep"
+}

@@ -22,6 +22,13 @@ live scene = Scene {
   motion: session.motion,
 }
 
+// The night sky covers the chart, which then may not hear that the pointer was let go.
+task end_covered_drag {
+  run while session.watching is not none
+
+  @drag = none
+}
+
 pub view Board() {
   <canvas
     id="chart"
@@ -52,7 +59,10 @@ fn press(event: PointerEvent) {
       session.select(place)
       @drag = Drag { pointer: event.id, from: on_chart(event) }
     }
-    some(:arrow(direction)) => session.aim(direction)
+    some(:arrow(direction)) => {
+      session.aim(direction)
+      @drag = Drag { pointer: event.id, from: handles.drag_origin(on_chart(event), direction) }
+    }
     none => session.select(none)
   }
 }

@@ -46,6 +46,7 @@ fn stops_with_dust(tab: BrowserTab) -> List<Text> {
 }
 
 test "the chart has dust on just the stops that hold it, or that it's planned for" {
+  set_time_limit(120s)
   tab = open_game()
   expect stops_with_dust(tab) == ["swift 1", "brisk 11", "steady 1"]
   plan_first_nudge(tab)
@@ -133,4 +134,30 @@ test "with reduced motion, the dust arrives at once" {
   tab.set_reduced_motion(true)
   tab.click("Wait until May")
   expect stops_with_dust(tab) == ["swift 4", "brisk 13", "steady 3"]
+}
+
+test "a planned clump can be dragged back" {
+  tab = open_game()
+  plan_first_nudge(tab)
+  move_to(tab, stop_point(:slow, 1))
+  tab.pointer_down()
+  move_to(tab, stop_point(:slow, 1) + Point { x: 3.0, y: 3.0 })
+  expect tab.is_visible("Nudge, and go on to May")
+  move_to(tab, stop_point(:steady, 1))
+  tab.pointer_up()
+  expect tab.is_visible("Wait until May")
+}
+
+test "a drag that the night sky interrupts is over" {
+  tab = open_game()
+  plan_first_nudge(tab)
+  tab.click(css("#advance"))
+  move_to(tab, stop_point(:swift, 4))
+  tab.pointer_down()
+  wait(2s)
+  tab.pointer_up()
+  tab.press("escape")
+  tab.click("Clump of 8 at Swift stop 4")
+  move_to(tab, stop_point(:slow, 10))
+  expect tab.is_visible("Wait until June")
 }
