@@ -8,6 +8,10 @@
   --card: #111634;
   --popover: #111634;
   --muted-foreground: #a4acd6;
+  --secondary: #293058;
+  --secondary-hover: #363f74;
+  --muted: #1b2148;
+  --accent: #232a55;
   --border: #293058;
   --primary: #b9c2ff;
   --primary-foreground: #0a0d22;
@@ -21,6 +25,7 @@
 .theo { --friend: rgb(104 232 184); }
 .juno { --friend: rgb(255 222 102); }
 
+h1, .briefing :is(h2, p), .controls p { margin: 0; }
 h1, h2 { font-family: var(--font-heading); font-weight: 400; letter-spacing: 0; }
 h1 { margin-inline-end: auto; font-size: 1.2rem; font-style: italic; color: var(--muted-foreground); }
 h2 { font-size: clamp(1.5rem, 2.4vw, 2.1rem); }
@@ -61,11 +66,13 @@ button { touch-action: manipulation; }
       "chart controls"
       "chart ." 1fr / minmax(0, 100dvh) 27rem;
     justify-content: center;
-    gap: clamp(0.4rem, 6dvh - 2rem, 1.4rem) clamp(0.5rem, 2vw, 3rem);
+    gap: clamp(0.5rem, 6dvh - 1.6rem, 1.5rem) clamp(0.5rem, 2vw, 3rem);
     max-width: none;
     min-height: 100dvh;
     padding: 0 1.5rem 0 0;
   }
+
+  dl.shortcuts { display: grid; grid-template-columns: 1fr 1fr; column-gap: 2rem; }
 
   .observatory > header { grid-area: header; }
   .briefing { grid-area: briefing; gap: 0.75rem; }

@@ -16,6 +16,7 @@ test "the first screen has the promises and the forecast" {
   expect tab.texts(css(".promised .month")) == ["May", "Jul", "Aug"]
   expect showers(tab) == "– – – 5 8" and this_month(tab) == "Apr"
   expect tab.is_disabled("Inward") and tab.is_disabled("Undo")
+  expect status(tab).starts_with("Mira's night is 1 month away, and needs more dust.")
 }
 
 test "a planned nudge changes the forecast, and costs nothing until it's made" {
@@ -85,4 +86,11 @@ test "a hint says when to wait, and when it's too late" {
   expect status(tab) == "From here it can't be done in 1 nudge. Go back to October."
   tab.click("Go back to October")
   expect this_month(tab) == "Oct"
+}
+
+test "the page fits a small phone" {
+  tab = open_game()
+  choose_sky(tab, 12)
+  tab.resize(320, 640)
+  expect not tab.overflows_horizontally(css("html"))
 }

@@ -1,5 +1,6 @@
 // The sun, the planets and the dust. `seconds` is the time on the clock that keeps them stirring.
 import browser
+import math { tau }
 import ./brush { Color, Pen, disc, glow, ink, label, line, rgb, trace_circle, white }
 import ./chart
 import ./point { Point }
@@ -8,7 +9,7 @@ pub const dust_color = rgb(232, 240, 255)
 pub const earth_color = rgb(96, 176, 255)
 pub const giant_color = rgb(255, 146, 84)
 
-// Turning by this much from each grain to the next spreads them evenly, like a sunflower's seeds.
+// Turning by this much from each spark to the next spreads them evenly, like a sunflower's seeds.
 const golden_angle = 2.39996
 
 pub fn paint_sun(pen: Pen, seconds: F64) {
@@ -58,7 +59,7 @@ fn on_globe(pen: Pen, at: Point, radius: F64, paint_markings: fn()) {
   pen.restore()
 }
 
-pub fn clump_radius(grains: Int) -> F64 { 11.0 + 3.0 * F64(grains).sqrt() }
+pub fn clump_radius(grains: Int) -> F64 { 14.0 + 2.6 * F64(grains).sqrt() }
 
 // A clump shows its number, and has that many grains swirling round it.
 pub fn paint_clump(pen: Pen, at: Point, grains: Int, seconds: F64) {
@@ -66,12 +67,12 @@ pub fn paint_clump(pen: Pen, at: Point, grains: Int, seconds: F64) {
   glow(pen, at, radius * 2.6, dust_color.faded(0.6))
   for grain in 0..grains {
     shell = F64(grain % 3)
-    angle = F64(grain) * golden_angle + seconds * (0.7 - 0.17 * shell)
+    angle = tau * F64(grain) / F64(grains) + 0.5 * seconds
     disc(pen, at.orbit(radius + 4.0 + 2.5 * shell, angle), 2.0, dust_color)
   }
 
   disc(pen, at, radius, dust_color)
-  label(pen, "{grains}", at, 23.0, ink)
+  label(pen, "{grains}", at, 25.0, ink)
 }
 
 // A tail that tapers away behind a moving clump.

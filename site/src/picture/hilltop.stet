@@ -19,7 +19,7 @@ pub fn paint(pen: Pen, width: F64, height: F64, guest: Friend) {
     paint_pine(pen, on_hill(middle, side * offset), 0.2 * offset + 55.0 * noise(tree, 21))
   }
 
-  paint_tent(pen, on_hill(middle, -150.0))
+  paint_tent(pen, on_hill(middle, -190.0))
   for index, friend in Friend.all {
     paint_person(pen, on_hill(middle, -72.0 + 33.0 * F64(index)), friend.color, friend == guest)
   }

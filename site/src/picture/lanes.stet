@@ -20,6 +20,9 @@ table tint(track: Track) -> Color {
 pub fn paint_dust_tracks(pen: Pen) {
   for track in Track.all {
     (inner, outer) = chart.edges(track)
+
+    // A star showing through would pass for a stop.
+    band(pen, center, (inner, outer), 0.0, tau, ink)
     band(pen, center, (inner, outer), 0.0, tau, tint(track))
     ring(pen, center, inner, line_color.faded(0.14), width: 1.0)
     ring(pen, center, outer, line_color.faded(0.14), width: 1.0)
@@ -43,7 +46,7 @@ pub fn paint_earth_track(pen: Pen) {
       pen,
       month.short_title(),
       at,
-      16.0,
+      17.0,
       earth_color.faded(if is_crossing { 1.0 } else { 0.7 }),
     )
   }

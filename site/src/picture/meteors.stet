@@ -43,6 +43,7 @@ fn paint_meteor(pen: Pen, meteor: Meteor, tint: Color) {
   flown = min(meteor.age / burning_share, 1.0)
   light = min((1.0 - meteor.age) / (1.0 - burning_share), 1.0).powi(2)
   head = meteor.from.toward(meteor.to, flown)
+  thickness = meteor.width * flown.sqrt() * (0.4 + 0.5 * light)
   trail = pen.create_linear_gradient(meteor.from.x, meteor.from.y, head.x, head.y)
   trail.add_color_stop(0, tint.faded(0.0).css())
   trail.add_color_stop(0.65, tint.faded(0.8 * light).css())
@@ -51,7 +52,7 @@ fn paint_meteor(pen: Pen, meteor: Meteor, tint: Color) {
   pen.begin_path()
   pen.line_to(meteor.from.x, meteor.from.y)
   for turn in [-1.6, 0.0, 1.6] {
-    corner = head.orbit(meteor.width, meteor.from.angle_to(meteor.to) + turn)
+    corner = head.orbit(thickness, meteor.from.angle_to(meteor.to) + turn)
     pen.line_to(corner.x, corner.y)
   }
 

@@ -12,7 +12,7 @@ pub fn paint_nights(pen: Pen, puzzle: Puzzle) {
     at = chart.earth_point(month)
     glow(pen, at, 52.0, color.faded(0.7))
     disc(pen, at, 23.0, color)
-    label(pen, month.short_title(), at, 16.0, ink)
+    label(pen, month.short_title(), at, 17.0, ink)
   }
 }
 

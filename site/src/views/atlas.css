@@ -11,6 +11,7 @@ li { margin: 0; }
 .plain {
   display: grid;
   justify-items: center;
+  gap: 0.1rem;
   width: 100%;
   padding: 0.6rem 0.3rem;
   border: 1px solid var(--border);

@@ -36,7 +36,7 @@ fn stops_with_dust(tab: BrowserTab) -> List<Text> {
   var found = List<Text>()
   for track in Track.all {
     for stop in 0..track.length {
-      if color_at(tab, stop_point(track, stop) + Point { x: -12.0, y: 0.0 }) == bodies.dust_color {
+      if color_at(tab, stop_point(track, stop) + Point { x: -13.0, y: 0.0 }) == bodies.dust_color {
         found.push("{track.name} {stop}")
       }
     }

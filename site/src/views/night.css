@@ -51,3 +51,8 @@ h2, p, button { margin: 0; }
 @media (prefers-reduced-motion: no-preference) {
   .verdict { animation: dusk 1s 1.2s backwards; }
 }
+
+@media (max-height: 34rem) {
+  h2 { font-size: 1.1rem; }
+  .remark { display: none; }
+}

@@ -1,5 +1,5 @@
 import test_tabs { css, wait }
-import ../playing { advance, open_game, plan_first_nudge, standings, this_month }
+import ../playing { advance, open_game, plan_first_nudge, standings, status, this_month }
 
 with test_tabs
 
@@ -12,6 +12,7 @@ test "each kept promise plays out in the night sky, and other months don't" {
   expect tab.color_at(css("#night-sky"), 5.0, 5.0).a == 255
   tab.click("Back to the chart")
   expect standings(tab) == ["Kept", "On course", "On course"]
+  expect status(tab) == "Everything is on course. Let the months go by."
   advance(tab)
   expect not tab.is_visible(css("#night-sky"))
   advance(tab)

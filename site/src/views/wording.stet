@@ -13,7 +13,7 @@ pub fn situation() -> Text {
       fell = if session.sky.shower() == 0 { "none" } else { "only {session.sky.shower()}" }
       "{Friend.all[index].title} was promised {promised.with_noun("grain", "grains")}, and {fell} fell. Undo, or go back in the calendar."
     }
-    :playing => plan(session.nudge) else "Pick a clump to nudge, or let a month go by."
+    :playing => plan(session.nudge) else outlook()
   }
 }
 
@@ -30,6 +30,17 @@ fn explain(given: Hint) -> Text {
       "From here it can't be done in {nudges_text(session.level.par)}. Go back to {month.title}."
     }
   }
+}
+
+// Points to the first night that still needs work.
+fn outlook() -> Text {
+  for index, night in session.game.puzzle.nights {
+    if session.game.sky_on(night.turn).shower() >= night.grains { continue }
+    months = (night.turn - session.game.turn()).with_noun("month", "months")
+    return "{Friend.all[index].title}'s night is {months} away, and needs more dust. Pick a clump to nudge, or let a month go by."
+  }
+
+  "Everything is on course. Let the months go by."
 }
 
 // What the coming month will do to the selected clump.
