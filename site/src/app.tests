@@ -94,3 +94,20 @@ test "the page fits a small phone" {
   tab.resize(320, 640)
   expect not tab.overflows_horizontally(css("html"))
 }
+
+test "a shower that's too faint is forecast as such, and then misses" {
+  set_time_limit(120s)
+  tab = open_game()
+  choose_sky(tab, 12)
+  pass_months(tab, 4)
+  tab.click("Clump of 4 at Swift stop 1")
+  tab.click("Outward")
+  expect standings(tab)[0] == "Too faint"
+  advance(tab)
+  expect status(tab).starts_with("Mira was promised 16 grains, and only 4 fell.")
+}
+
+test "pressing things at random breaks nothing" {
+  set_time_limit(120s)
+  open_game().run_random_steps(60)
+}

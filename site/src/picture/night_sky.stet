@@ -26,9 +26,12 @@ pub fn paint_background(pen: Pen, month: Month) {
 
 pub fn paint_shower(pen: Pen, month: Month, grains: Int, guest: Friend, seconds: F64) {
   width = brush.prepare(pen, height)
+  meteors.paint(pen, shower(month, grains, width, seconds), guest.color)
+}
+
+fn shower(month: Month, grains: Int, width: F64, seconds: F64) -> List<meteors.Meteor> {
   radiant = Point { x: width * (0.35 + 0.3 * noise(Int(month), 30)), y: 75.0 }
-  shower = meteors.in_flight(grains, radiant, min(width * 0.3, 200.0), seconds)
-  meteors.paint(pen, shower, guest.color)
+  meteors.in_flight(grains, radiant, min(width * 0.3, 200.0), seconds)
 }
 
 pub fn paint_foreground(pen: Pen, guest: Friend) {

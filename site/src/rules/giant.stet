@@ -69,5 +69,13 @@ spec fn distance_to_go(place: Place, giant: Giant) -> Int {
 pub proof fn nothing_slips_past(giant: Giant, place: Place, track: Track) {
   spec start = place.alongside(track)
   spec went_by = distance_to_go(start.advanced(), giant.advanced()) > distance_to_go(place, giant)
-  claim if reaches(track) and went_by { giant.passes(start) }
+  claim if track is :steady | :slow and went_by { giant.passes(start) }
+}
+
+// Nor is dust flung by a giant that it never comes within half a stop of.
+pub proof fn nothing_is_flung_from_afar(giant: Giant, place: Place) {
+  spec before = distance_to_go(place, giant)
+  spec after = distance_to_go(place.advanced(), giant.advanced())
+  spec starts_beside = 2 * (full_turn - before) <= place.track.stop_width()
+  claim if giant.passes(place) { after > before or after == 0 or starts_beside }
 }

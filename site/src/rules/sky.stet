@@ -60,6 +60,10 @@ pub fn journey(clump: Clump, nudge: Nudge?, giant: Giant) -> Journey {
 
 fn start_of(place: Place, nudge: Nudge?) -> Place {
   claim if nudge?.from != place { result == place }
+  claim if nudge is some(made) and made.from == place {
+    result == (place.nudged(made.direction) else place)
+  }
+
   claim (Int(result.track) - Int(place.track)).abs() <= 1
 
   bump = nudge else return place

@@ -2,7 +2,7 @@ import test_tabs { BrowserTab, css, open_blank_tab, wait }
 import ../friends { Friend }
 import ../picture/bodies
 import ../picture/brush { Color, rgb }
-import ../playing { advance, open_game, plan_first_nudge, showers, status }
+import ../playing { advance, choose_sky, open_game, plan_first_nudge, showers, status }
 import ../rules/tracks { Place, Track }
 
 with test_tabs
@@ -160,4 +160,23 @@ test "a drag that the night sky interrupts is over" {
   tab.click("Clump of 8 at Swift stop 4")
   move_to(tab, stop_point(:slow, 10))
   expect tab.is_visible("Wait until June")
+}
+
+fn is_shaded(tab: BrowserTab, stop: Int) -> Bool {
+  angle = chart.angle_of(Place { track: :slow, stop }) + 0.09
+  found = color_at(tab, chart.center.orbit(chart.radius(:slow), angle))
+  found.red > found.blue
+}
+
+test "Earth, the giant and its orange stops move on with the month" {
+  tab = open_game()
+  choose_sky(tab, 2)
+  advance(tab)
+  expect List.filled_by(24, stop => stop).filter(stop => is_shaded(tab, stop)) == [7, 8, 9, 10]
+
+  // The giant is at stop 18 of 30, and Earth is at September's, just left of the bottom of its
+  // track.
+  expect color_at(tab, Point { x: 239.0, y: 859.0 }).red > 140
+  ocean = color_at(tab, Point { x: 436.0, y: 617.0 })
+  expect ocean.blue > 190 and ocean.red < 60
 }
