@@ -180,3 +180,26 @@ test "Earth, the giant and its orange stops move on with the month" {
   ocean = color_at(tab, Point { x: 436.0, y: 617.0 })
   expect ocean.blue > 190 and ocean.red < 60
 }
+
+test "the second sky's green ring comes alongside the clump of 5, as its advice says" {
+  tab = open_game()
+  choose_sky(tab, 2)
+  for _ in 0..2 { advance(tab) }
+  expect has_ring(tab, stop_point(:brisk, 7), 31.0, :theo)
+  click_at(tab, stop_point(:swift, 5))
+  click_at(tab, stop_point(:brisk, 7))
+  expect showers(tab) == "– – – 2 5 – 3"
+}
+
+test "of two clumps side by side, either can be picked, or one nudged into the other" {
+  tab = open_game()
+  choose_sky(tab, 12)
+  for _ in 0..2 { advance(tab) }
+  (inner, outer) = (stop_point(:swift, 5), stop_point(:brisk, 7))
+  click_at(tab, inner)
+  click_at(tab, outer)
+  expect status(tab).starts_with("The clump of 12 will stay")
+  click_at(tab, outer.toward(inner, 0.5))
+  advance(tab)
+  expect tab.texts(css(".clump")) == ["16"]
+}
