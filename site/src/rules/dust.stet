@@ -23,9 +23,7 @@ pub fn gather(pieces: [Clump]) -> List<Clump> {
   claim every place: Place { grains_at(result, place) == grains_at(pieces, place) }
 
   var dust = List<Clump>()
-  for done, piece in pieces {
-    invariant every place: Place { grains_at(dust, place) == grains_at(pieces[..done], place) }
-
+  for piece in pieces {
     if dust.find_where(clump => clump.place == piece.place) is some(index) {
       dust[index].grains += piece.grains
     } else {

@@ -78,11 +78,7 @@ pub fn Sky.after(self, nudge: Nudge?) -> Sky {
   claim total_grains(result.dust) == total_grains(@dust)
 
   var pieces = List<Clump>()
-  for done, clump in @dust {
-    invariant total_grains(pieces) == total_grains(@dust[..done])
-
-    pieces.append(journey(clump, nudge, @giant).pieces)
-  }
+  for clump in @dust { pieces.append(journey(clump, nudge, @giant).pieces) }
 
   Sky(@month.plus(1), @giant.advanced(), pieces)
 }
