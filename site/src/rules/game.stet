@@ -8,14 +8,31 @@ pub type Game { pub readonly puzzle: Puzzle, pub readonly moves: List<Nudge?> }
 
 pub type Outcome = playing | won | missed(night: Int)
 
-pub fn Game.new(take puzzle: Puzzle) -> Game { Game { puzzle, moves: [] } }
+pub fn Game.new(take puzzle: Puzzle) -> Game {
+  claim result.puzzle == puzzle and result.moves.is_empty()
+
+  Game { puzzle, moves: [] }
+}
 
 pub fn Game.turn(self) -> Size { @moves.size }
 
-pub fn Game.nudge_count(self) -> Int { @moves.count(move => move is not none) }
+pub fn Game.nudge_count(self) -> Int {
+  // Each month costs one nudge, unless it was spent waiting.
+  claim result == @moves.size - @moves.count(move => move is none)
+
+  @moves.count(move => move is not none)
+}
+
+// Each sky is the one before it, after that month's move. Once the moves run out, it's a wait.
+pub spec fn replayed(start: Sky, moves: [Nudge?], turn: Int) -> Sky {
+  if turn <= 0 { return start }
+  replayed(start, moves, turn - 1).after(if turn <= moves.size { moves[turn - 1] } else { none })
+}
 
 // The sky on any turn. For one that's still to come, it's the forecast if nothing more is nudged.
 pub fn Game.sky_on(self, turn: Size) -> Sky {
+  claim result == replayed(@puzzle.start, @moves, turn)
+  claim result.giant.stop == (@puzzle.start.giant.stop + 2 * turn) % 30
   claim total_grains(result.dust) == total_grains(@puzzle.start.dust)
   claim Int(result.month) == (Int(@puzzle.start.month) + turn) % 12
 
@@ -27,7 +44,11 @@ pub fn Game.sky_on(self, turn: Size) -> Sky {
   sky
 }
 
-pub fn Game.sky(self) -> Sky { @sky_on(@turn()) }
+pub fn Game.sky(self) -> Sky {
+  claim result == replayed(@puzzle.start, @moves, @moves.size)
+
+  @sky_on(@turn())
+}
 
 pub fn Game.outcome(self) -> Outcome {
   claim (result == :won) == every night in @puzzle.nights {
@@ -36,6 +57,14 @@ pub fn Game.outcome(self) -> Outcome {
 
   claim (result is :missed(_)) == any night in @puzzle.nights {
     night.turn <= @turn() and @sky_on(night.turn).shower() < night.grains
+  }
+
+  // The night that's named is the first to have come without its shower.
+  claim if result is :missed(missed) {
+    0 <= missed < 3 and every index in 0..=missed {
+      night = @puzzle.nights[index]
+      night.turn <= @turn() and (@sky_on(night.turn).shower() < night.grains) == (index == missed)
+    }
   }
 
   for index, night in @puzzle.nights {
@@ -60,4 +89,16 @@ pub fn Game.play(edit self, move: Nudge?) -> Bool {
 }
 
 // Takes back every move that was made from `turn` on.
-pub fn Game.rewind(edit self, turn: Size) { @moves.truncate(turn) }
+pub fn Game.rewind(edit self, turn: Size) {
+  claim @moves == (old @moves)[..min(turn, old @moves.size)]
+  claim identical(@puzzle, old @puzzle)
+
+  @moves.truncate(turn)
+}
+
+// Neither playing on nor going back changes a sky that has been seen.
+pub proof fn the_past_stands(earlier: Game, later: Game, turn: Size) {
+  require earlier.puzzle == later.puzzle and earlier.moves.is_prefix_of(later.moves)
+  require turn <= earlier.turn()
+  claim earlier.sky_on(turn) == later.sky_on(turn)
+}

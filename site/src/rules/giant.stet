@@ -1,7 +1,7 @@
 // The giant planet circles outside the dust and the other way round, so it meets the dust head on.
 // Its pull reaches the two outer tracks.
 import ./dust { Clump, total_grains }
-import ./tracks { Place, Track, full_turn }
+import ./tracks { Place, Track, full_turn, separation }
 
 pub const track_length = 30
 pub const steps = 2
@@ -22,21 +22,48 @@ pub fn Giant.advanced(self) -> Giant {
 // Its stops are numbered in its own direction, so its bearing falls as it advances.
 pub fn Giant.bearing(self) -> Int { (full_turn - @stop * stop_width) % full_turn }
 
-pub fn reaches(track: Track) -> Bool { track is :steady | :slow }
+pub fn reaches(track: Track) -> Bool {
+  claim result == (Int(track) >= Track.all.size - 2)
+
+  track is :steady | :slow
+}
 
 // Whether dust that sets out from `place` meets the giant this month. That includes the stop that
 // the giant is already beside, or else a nudge could hop a clump past it.
 pub fn Giant.passes(self, place: Place) -> Bool {
+  claim if result { place.track is :steady | :slow }
+
   width = place.track.stop_width()
   closing_speed = place.track.steps * width + steps * stop_width
   gap = (@bearing() - place.bearing()).floor_mod(full_turn)
   reaches(place.track) and (gap <= closing_speed or 2 * (full_turn - gap) <= width)
 }
 
+// The whole rule for a fling, which leaves one choice of `pieces`. The clump, or its larger half,
+// lands two tracks inward, and each piece on the stop alongside the one that it was flung from.
+pub spec fn is_flung_from(clump: Clump, pieces: [Clump]) -> Bool {
+  is_shared_fairly = match pieces {
+    [whole] => clump.grains < 4 and whole.grains == clump.grains
+    [larger, lesser] => clump.grains >= 4
+      and larger.grains + lesser.grains == clump.grains
+      and 0 <= larger.grains - lesser.grains <= 1
+      and larger.place.track != lesser.place.track
+    else => false
+  }
+
+  is_shared_fairly
+    and Int(pieces[0].place.track) == Int(clump.place.track) - 2
+    and every piece in pieces {
+      piece.place.track is :swift | :brisk
+        and piece.place == clump.place.alongside(piece.place.track)
+    }
+}
+
 // Throws a clump two tracks inward. A large one breaks in half, and the lesser half lands on the
 // other inner track.
 pub fn fling(clump: Clump) -> List<Clump> {
   require reaches(clump.place.track)
+  claim is_flung_from(clump, result)
   claim total_grains(result) == clump.grains
   claim result.size == (if clump.grains >= large_clump { 2 } else { 1 })
   claim every piece in result { not reaches(piece.place.track) }
@@ -78,4 +105,11 @@ pub proof fn nothing_is_flung_from_afar(giant: Giant, place: Place) {
   spec after = distance_to_go(place.advanced(), giant.advanced())
   spec starts_beside = 2 * (full_turn - before) <= place.track.stop_width()
   claim if giant.passes(place) { after > before or after == 0 or starts_beside }
+}
+
+// Those two leave open the dust that starts the month beside the giant, or ends it level.
+pub proof fn a_near_miss_is_a_pass(giant: Giant, place: Place) {
+  spec starts_beside = 2 * separation(place.bearing(), giant.bearing()) <= place.track.stop_width()
+  spec ends_level = place.advanced().bearing() == giant.advanced().bearing()
+  claim if place.track is :steady | :slow and (starts_beside or ends_level) { giant.passes(place) }
 }

@@ -1,7 +1,7 @@
 // Where everything is, and what one month does to it.
 import ./dust { Clump, are_apart, gather, grains_at, total_grains }
 import ./earth { Month, crossing }
-import ./giant { Giant, fling }
+import ./giant { Giant, fling, is_flung_from }
 import ./tracks { Direction, Place }
 
 // Bumps the clump that's at `from`.
@@ -16,14 +16,27 @@ pub type Sky {
   claim are_apart(@dust)
 
 pub fn Sky.new(month: Month, giant: Giant, dust: [Clump]) -> Sky {
+  claim result.month == month and result.giant == giant
+  claim every place: Place { grains_at(result.dust, place) == grains_at(dust, place) }
+
   Sky { month, giant, dust: gather(dust) }
 }
 
 pub fn Sky.clump_at(self, place: Place) -> Clump? {
+  claim every clump in @dust {
+    if clump.place == place { result == clump }
+  }
+
+  claim if result is some(found) { found.place == place and @dust.has(found) }
+
   @dust.first_where(clump => clump.place == place)
 }
 
 pub fn Sky.allows(self, nudge: Nudge) -> Bool {
+  spec leaves_the_tracks =
+    (nudge.from.track, nudge.direction) is (:swift, :inward) | (:slow, :outward)
+  claim result == (@dust.any(clump => clump.place == nudge.from) and not leaves_the_tracks)
+
   @clump_at(nudge.from) is not none and nudge.from.nudged(nudge.direction) is not none
 }
 
@@ -49,6 +62,10 @@ pub fn journey(clump: Clump, nudge: Nudge?, giant: Giant) -> Journey {
     every piece in result.pieces { piece.place.track != result.end.track }
   } else {
     result.pieces == [Clump { place: result.end, grains: clump.grains }]
+  }
+
+  claim if result.is_flung {
+    is_flung_from(Clump { place: result.end, grains: clump.grains }, result.pieces)
   }
 
   start = start_of(clump.place, nudge)

@@ -50,6 +50,10 @@ pub fn Place.alongside(self, track: Track) -> Place {
   claim result.track == track
   claim 2 * separation(result.bearing(), @bearing()) <= track.stop_width()
 
+  // The same without bearings: it's as far round its track as this is, with a half rounded up.
+  claim result.stop
+    == (2 * @stop * track.length + @track.length) / (2 * @track.length) % track.length
+
   width = track.stop_width()
   Place { track, stop: (@bearing() + width / 2) / width % track.length }
 }
@@ -66,4 +70,4 @@ pub fn Place.nudged(self, direction: Direction) -> Place? {
 }
 
 // How far apart two bearings are, the shorter way round.
-spec fn separation(a: Int, b: Int) -> Int { min((a - b).abs(), full_turn - (a - b).abs()) }
+pub spec fn separation(a: Int, b: Int) -> Int { min((a - b).abs(), full_turn - (a - b).abs()) }
