@@ -31,6 +31,7 @@ pub spec fn replayed(start: Sky, moves: [Nudge?], turn: Int) -> Sky {
 
 // The sky on any turn. For one that's still to come, it's the forecast if nothing more is nudged.
 pub fn Game.sky_on(self, turn: Size) -> Sky {
+  claim never panics
   claim result == replayed(@puzzle.start, @moves, turn)
   claim result.giant.stop == (@puzzle.start.giant.stop + 2 * turn) % 30
   claim total_grains(result.dust) == total_grains(@puzzle.start.dust)
@@ -51,6 +52,7 @@ pub fn Game.sky(self) -> Sky {
 }
 
 pub fn Game.outcome(self) -> Outcome {
+  claim never panics
   claim (result == :won) == every night in @puzzle.nights {
     night.turn <= @turn() and @sky_on(night.turn).shower() >= night.grains
   }

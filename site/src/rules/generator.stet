@@ -1,7 +1,7 @@
 // Makes up puzzles. It scatters some dust, nudges it at random, and promises three of the showers
 // that happened, so every puzzle can be won.
 import random { Rng }
-import ./dust { Clump, Grains }
+import ./dust { Clump, Grains, total_grains }
 import ./earth { Month }
 import ./game { Game }
 import ./giant { Giant }
@@ -24,8 +24,12 @@ pub fn generate(seed: Int, clumps: Int, par: Int) -> Puzzle {
 }
 
 fn scatter(clumps: Int, edit rng: Rng) -> Sky {
+  proved require clumps <= 4
+
   var dust = List<Clump>()
-  for _ in 0..clumps {
+  for placed in 0..clumps {
+    invariant total_grains(dust) <= 8 * placed
+
     track = Track.all[rng.below(Track.all.size)]
     dust.push(Clump {
       place: Place { track, stop: rng.below(track.length) },

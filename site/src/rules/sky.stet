@@ -1,5 +1,5 @@
 // Where everything is, and what one month does to it.
-import ./dust { Clump, are_apart, gather, grains_at, total_grains }
+import ./dust { Clump, are_apart, gather, grains_at, most_grains, total_grains }
 import ./earth { Month, crossing }
 import ./giant { Giant, fling, is_flung_from }
 import ./tracks { Direction, Place }
@@ -14,8 +14,11 @@ pub type Sky {
   pub readonly dust: List<Clump>,
 }
   claim are_apart(@dust)
+  claim total_grains(@dust) <= most_grains
 
 pub fn Sky.new(month: Month, giant: Giant, dust: [Clump]) -> Sky {
+  proved require total_grains(dust) <= most_grains
+  claim never panics
   claim result.month == month and result.giant == giant
   claim every place: Place { grains_at(result.dust, place) == grains_at(dust, place) }
 
@@ -42,6 +45,7 @@ pub fn Sky.allows(self, nudge: Nudge) -> Bool {
 
 // The strength of this month's shower, which is 0 if there isn't one.
 pub fn Sky.shower(self) -> Int {
+  claim never panics
   claim result == (if crossing(@month) is some(met) { grains_at(@dust, met.place) } else { 0 })
   claim (result > 0) == any clump in @dust { crossing(@month)?.place == clump.place }
 
@@ -90,6 +94,7 @@ fn start_of(place: Place, nudge: Nudge?) -> Place {
 // The sky a month later. The nudge, if there is one, comes first.
 pub fn Sky.after(self, nudge: Nudge?) -> Sky {
   spec landed = @dust.flat_map(clump => journey(clump, nudge, @giant).pieces)
+  claim never panics
   claim result.month == @month.plus(1) and result.giant == @giant.advanced()
   claim every place: Place { grains_at(result.dust, place) == grains_at(landed, place) }
   claim total_grains(result.dust) == total_grains(@dust)
