@@ -1,10 +1,14 @@
 // A game is a puzzle and the moves made so far. Everything else is worked out from those.
 import ./dust { total_grains }
-import ./puzzle { Puzzle }
+import ./puzzle { Night, Puzzle }
 import ./sky { Nudge, Sky }
 
 // A move is one month. It has a nudge, or none if the player waited.
 pub type Game { pub readonly puzzle: Puzzle, pub readonly moves: List<Nudge?> }
+  // Each nudge was one that its own month's sky allowed.
+  claim every turn, move in @moves {
+    if move is some(nudge) { replayed(@puzzle.start, @moves, turn).allows(nudge) }
+  }
 
 pub type Outcome = playing | won | missed(night: Int)
 
@@ -51,21 +55,23 @@ pub fn Game.sky(self) -> Sky {
   @sky_on(@turn())
 }
 
+spec fn Game.falls_short(self, night: Night) -> Bool {
+  replayed(@puzzle.start, @moves, night.turn).grains_at_earth() < night.grains
+}
+
 pub fn Game.outcome(self) -> Outcome {
   claim never panics
-  claim (result == :won) == every night in @puzzle.nights {
-    night.turn <= @turn() and @sky_on(night.turn).shower() >= night.grains
-  }
+  claim (result == :won)
+    == every night in @puzzle.nights { night.turn <= @turn() and not @falls_short(night) }
 
-  claim (result is :missed(_)) == any night in @puzzle.nights {
-    night.turn <= @turn() and @sky_on(night.turn).shower() < night.grains
-  }
+  claim (result is :missed(_))
+    == any night in @puzzle.nights { night.turn <= @turn() and @falls_short(night) }
 
   // The night that's named is the first to have come without its shower.
   claim if result is :missed(missed) {
     0 <= missed < 3 and every index in 0..=missed {
       night = @puzzle.nights[index]
-      night.turn <= @turn() and (@sky_on(night.turn).shower() < night.grains) == (index == missed)
+      night.turn <= @turn() and @falls_short(night) == (index == missed)
     }
   }
 
@@ -102,5 +108,15 @@ pub fn Game.rewind(edit self, turn: Size) {
 pub proof fn the_past_stands(earlier: Game, later: Game, turn: Size) {
   require earlier.puzzle == later.puzzle and earlier.moves.is_prefix_of(later.moves)
   require turn <= earlier.turn()
-  claim earlier.sky_on(turn) == later.sky_on(turn)
+  claim replayed(earlier.puzzle.start, earlier.moves, turn)
+    == replayed(later.puzzle.start, later.moves, turn)
+}
+
+pub proof fn a_miss_is_final(earlier: Game, later: Game) {
+  require earlier.puzzle == later.puzzle and earlier.moves.is_prefix_of(later.moves)
+  claim if earlier.outcome() is :missed(_) { later.outcome() != :won }
+
+  if earlier.outcome() is :missed(night) {
+    the_past_stands(earlier, later, earlier.puzzle.nights[night].turn)
+  }
 }

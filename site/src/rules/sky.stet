@@ -43,10 +43,14 @@ pub fn Sky.allows(self, nudge: Nudge) -> Bool {
   @clump_at(nudge.from) is not none and nudge.from.nudged(nudge.direction) is not none
 }
 
+pub spec fn Sky.grains_at_earth(self) -> Int {
+  if crossing(@month) is some(met) { grains_at(@dust, met.place) } else { 0 }
+}
+
 // The strength of this month's shower, which is 0 if there isn't one.
 pub fn Sky.shower(self) -> Int {
   claim never panics
-  claim result == (if crossing(@month) is some(met) { grains_at(@dust, met.place) } else { 0 })
+  claim result == @grains_at_earth()
   claim (result > 0) == any clump in @dust { crossing(@month)?.place == clump.place }
 
   here = crossing(@month) else return 0
