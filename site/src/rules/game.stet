@@ -83,6 +83,17 @@ pub fn Game.outcome(self) -> Outcome {
   :won
 }
 
+// Some game wins the puzzle with just that many nudges, and none wins it with fewer.
+pub spec fn is_par(puzzle: Puzzle, par: Int) -> Bool {
+  can_be_matched = any game: Game {
+    game.puzzle == puzzle and game.outcome() == :won and game.nudge_count() == par
+  }
+
+  can_be_matched and every game: Game {
+    if game.puzzle == puzzle and game.outcome() == :won { game.nudge_count() >= par }
+  }
+}
+
 // Returns false, and changes nothing, if the game is over or the nudge can't be made.
 pub fn Game.play(edit self, move: Nudge?) -> Bool {
   spec is_legal = if move is some(nudge) { (old self).sky().allows(nudge) }

@@ -1,10 +1,12 @@
 // The puzzles, in the order that they're played. The first are chosen to teach one idea each, and
 // after those they're made up without end.
 import ./dust { Clump, Grains }
+import ./game { Game, is_par }
 import ./generator { generate }
 import ./giant { Giant }
 import ./puzzle { Night, Puzzle }
 import ./sky { Sky }
+import ./solver { solve }
 import ./tracks { Place, Track }
 
 pub type LevelNumber = Int where it >= 1
@@ -13,6 +15,15 @@ pub type LevelNumber = Int where it >= 1
 pub data Level { title: Text, advice: Text, par: Int, puzzle: Puzzle }
 
 pub fn numbered(number: LevelNumber) -> Level {
+  claim if number <= charted.size {
+    result == charted[number - 1]
+  } else {
+    is_par(result.puzzle, result.par)
+  }
+
+  // No month comes round twice, so its name is enough to tell a turn by.
+  claim result.puzzle.last_turn() < 12
+
   if number <= charted.size { return charted[number - 1] }
   par = if number % 2 == 1 { 3 } else { 4 }
   Level {
@@ -25,6 +36,17 @@ pub fn numbered(number: LevelNumber) -> Level {
 
 // This is much quicker than making up the level.
 pub fn title_of(number: LevelNumber) -> Text { charted.get(number - 1)?.title else "Uncharted" }
+
+fn Level.has_true_par(self) -> Bool {
+  claim if result { is_par(@puzzle, @par) }
+
+  solve(Game(@puzzle), @par)?.nudge_count() == @par
+}
+
+// The prover can't run a search, so the build solves each charted level for it.
+const are_charted_pars_true = charted.all(level => level.has_true_par())
+
+pub proof fn each_charted_par_is_true() { claim are_charted_pars_true }
 
 fn clump(track: Track, stop: Int, grains: Grains) -> Clump {
   Clump { place: Place { track, stop }, grains }
