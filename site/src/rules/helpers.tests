@@ -1,7 +1,10 @@
 import ./dust { Clump, Grains }
+import ./game { Game }
 import ./giant { Giant }
+import ./levels { Level }
 import ./puzzle { Night, Puzzle }
 import ./sky { Nudge, Sky }
+import ./solver { solve }
 import ./tracks { Place, Track }
 
 pub fn at(track: Track, stop: Int) -> Place { Place { track, stop } }
@@ -26,3 +29,13 @@ pub fn summer_puzzle() -> Puzzle {
 }
 
 pub const summer_nudge = Nudge { from: at(:steady, 15), direction: :inward }
+
+// The game as it stands before each move of a win in par.
+pub fn best_line(level: Level) -> List<Game> {
+  won = solve(Game(level.puzzle), level.par) else panic("every level can be won in its par")
+  List.filled_by(won.turn(), turn => {
+    var game = won
+    game.rewind(turn)
+    game
+  })
+}

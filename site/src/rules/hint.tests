@@ -1,4 +1,6 @@
+import ./helpers { at, best_line }
 import ./levels
+import ./solver { possible_nudges }
 
 test "following the hints wins each charted level in par" {
   set_time_limit(120s)
@@ -17,4 +19,32 @@ test "once the last chance has gone by, the hint is to go back to it" {
   var game = Game(levels.numbered(2).puzzle)
   for _ in 0..each(3, 4) { expect game.play(none) }
   expect hint_for(game, 1) == :go_back(2)
+}
+
+test "a harmless nudge is left to stand, and isn't counted among those that are left" {
+  var game = Game(levels.numbered(1).puzzle)
+  expect game.play(Nudge { from: at(:steady, 1), direction: :outward })
+  expect game.play(Nudge { from: at(:slow, 2), direction: :inward })
+  expect hint_for(game, 1) == :play(none, 0)
+}
+
+test "after any one nudge off a charted level's best line, the hints still lead to a win" {
+  set_time_limit(120s)
+  level = each(levels.charted)
+  var game = each(best_line(level))
+  expect game.play(each(possible_nudges(game.sky())))
+
+  // The turn before was on the best line, so there's no call to go back further.
+  if hint_for(game, level.par) is some(:go_back(turn)) {
+    expect turn == game.turn() - 1
+    game.rewind(turn)
+  }
+
+  var totals = List<Int>()
+  while hint_for(game, level.par) is some(:play(move, nudges_left)) {
+    totals.push(game.nudge_count() + nudges_left)
+    expect game.play(move)
+  }
+
+  expect game.outcome() == :won and totals.all(total => total == game.nudge_count())
 }

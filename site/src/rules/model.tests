@@ -1,0 +1,165 @@
+// The rules again, written from README.md with plain numbers. It calls none of the game's code, so
+// that a slip in a table or a helper that the claims rely on shows up as a difference.
+import ./earth { Month }
+import ./game { Game }
+import ./giant { Giant }
+import ./helpers { at, clump_at }
+import ./levels
+import ./puzzle { Puzzle }
+import ./sky { Nudge, Sky }
+import ./tracks { Direction, Track }
+
+// The tracks are numbered from the inside out, and the months from January.
+const stops = [10, 14, 20, 24]
+const steps = [3, 2, 2, 1]
+
+// Each is a month, a track and a stop.
+const crossings = [
+  (7, 0, 3), (10, 0, 7), (6, 1, 3), (11, 1, 11), (5, 2, 3), (0, 2, 17), (4, 3, 2), (1, 3, 22),
+]
+
+data Pile { track: Int, stop: Int, grains: Int }
+data Model { month: Int, giant: Int, piles: List<Pile> }
+data Bump { track: Int, stop: Int, to: Int }
+
+fn moved_to(pile: Pile, track: Int) -> Pile {
+  stop = (2 * pile.stop * stops[track] / stops[pile.track] + 1) / 2
+  Pile { ..pile, track, stop: stop % stops[track] }
+}
+
+// This measures in thirtieths of one of the pile's stops, and walks from half a stop behind it.
+fn meets_giant(pile: Pile, giant_stop: Int) -> Bool {
+  length = stops[pile.track]
+  pile.track >= 2 and any closed in -15..=30 * steps[pile.track] + 2 * length {
+    (30 * pile.stop + closed + giant_stop * length) % (30 * length) == 0
+  }
+}
+
+fn flung(pile: Pile) -> List<Pile> {
+  if pile.grains < 4 { return [moved_to(pile, pile.track - 2)] }
+  [
+    moved_to(Pile { ..pile, grains: (pile.grains + 1) / 2 }, pile.track - 2),
+    moved_to(Pile { ..pile, grains: pile.grains / 2 }, 3 - pile.track),
+  ]
+}
+
+fn merged(piles: [Pile]) -> List<Pile> {
+  var totals = Map<(Int, Int), Int>()
+  for pile in piles {
+    totals.get_or_insert((pile.track, pile.stop), 0) += pile.grains
+  }
+
+  in_order(totals.map((spot, grains) => Pile { track: spot.0, stop: spot.1, grains }))
+}
+
+fn in_order(piles: [Pile]) -> List<Pile> { piles.sorted_by(pile => (pile.track, pile.stop)) }
+
+fn Model.next(self, bump: Bump?) -> Model {
+  landed = @piles.flat_map(pile => {
+    start = match bump {
+      some(made) if made.track == pile.track and made.stop == pile.stop => moved_to(pile, made.to)
+      else => pile
+    }
+
+    end = Pile { ..start, stop: (start.stop + steps[start.track]) % stops[start.track] }
+    if meets_giant(start, @giant) { flung(end) } else { [end] }
+  })
+
+  Model { month: (@month + 1) % 12, giant: (@giant + 2) % 30, piles: merged(landed) }
+}
+
+fn Model.shower(self) -> Int {
+  @piles.filter(pile => crossings.has((@month, pile.track, pile.stop))).sum(pile => pile.grains)
+}
+
+fn Model.bumps(self) -> List<Bump> {
+  @piles
+    .flat_map(pile => [-1, 1].map(side => Bump {
+      track: pile.track,
+      stop: pile.stop,
+      to: pile.track + side,
+    }))
+    .filter(bump => 0 <= bump.to < 4)
+}
+
+// Tries every move in every month, and remembers nothing.
+fn Model.can_win(self, goal: Puzzle, turn: Int, nudges: Int) -> Bool {
+  if goal.nights.any(night => night.turn == turn and @shower() < night.grains) { return false }
+  goal.nights.all(night => night.turn <= turn)
+    or @next(none).can_win(goal, turn + 1, nudges)
+    or (nudges > 0 and @bumps().any(bump => @next(bump).can_win(goal, turn + 1, nudges - 1)))
+}
+
+fn model_of(real: Sky) -> Model {
+  piles = real.dust.map(clump => Pile {
+    track: Int(clump.place.track),
+    stop: clump.place.stop,
+    grains: clump.grains,
+  })
+
+  Model { month: Int(real.month), giant: real.giant.stop, piles: in_order(piles) }
+}
+
+fn nudge_of(bump: Bump) -> Nudge {
+  direction: Direction = if bump.to > bump.track { :outward } else { :inward }
+  Nudge { from: at(Track.all[bump.track], bump.stop), direction }
+}
+
+test "a lone clump's month is the model's, from every stop and wherever the giant is" {
+  (track, planet) = (each(Track.all), Giant { stop: each(0..30) })
+  for stop in 0..stops[Int(track)] {
+    for grains in [1, 3, 4, 5] {
+      real = Sky(:march, planet, [clump_at(track, stop, grains)])
+      model = model_of(real)
+      expect model_of(real.after(none)) == model.next(none)
+      for bump in model.bumps() {
+        expect model_of(real.after(nudge_of(bump))) == model.next(bump)
+      }
+    }
+  }
+}
+
+test "a shower is the model's, on every stop in every month" {
+  (track, month) = (each(Track.all), each(Month.all))
+  for stop in 0..stops[Int(track)] {
+    real = Sky(month, Giant { stop: 0 }, [clump_at(track, stop, 7)])
+    expect real.shower() == model_of(real).shower()
+  }
+}
+
+type Step = wait | nudge(choice: u8) | undo
+
+test "a game shows the model's skies, however it's played and undone" (
+  level: u8,
+  script: List<Step>,
+) {
+  var game = Game(levels.charted[Int(level) % levels.charted.size].puzzle)
+  var history: List<(Model, Int)> = [(model_of(game.puzzle.start), 0)]
+  for step in script {
+    (model, nudges) = history[history.size - 1]
+    match step {
+      :wait => if game.play(none) { history.push((model.next(none), nudges)) }
+      :nudge(choice) => {
+        bumps = model.bumps()
+        bump = bumps[Int(choice) % bumps.size]
+        if game.play(nudge_of(bump)) { history.push((model.next(bump), nudges + 1)) }
+      }
+      :undo => if history.size > 1 {
+        game.rewind(history.size - 2)
+        history.truncate(history.size - 1)
+      }
+    }
+
+    expect (model_of(game.sky()), game.nudge_count()) == history[history.size - 1]
+  }
+
+  for turn, (seen, _) in history { expect model_of(game.sky_on(turn)) == seen }
+}
+
+test "trying every move in the model gives each level's par" {
+  set_time_limit(120s)
+  level = levels.numbered(each(1..=40))
+  start = model_of(level.puzzle.start)
+  expect start.can_win(level.puzzle, 0, level.par)
+  expect not start.can_win(level.puzzle, 0, level.par - 1)
+}
