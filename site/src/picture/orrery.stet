@@ -6,10 +6,9 @@ import ./bodies { dust_color, giant_color }
 import ./brush { Pen }
 import ./chart
 import ./guides
-import ./handles
 import ./lanes
+import ./marks { Marks }
 import ./motion { Motion }
-import ./point { Point }
 import ./targets
 
 // While there's a `motion`, the chart is still on its way from the turn before.
@@ -46,30 +45,20 @@ fn paint_in_motion(pen: Pen, scene: Scene, motion: Motion, seconds: F64) {
 
 fn paint_at_rest(pen: Pen, scene: Scene, seconds: F64) {
   sky = scene.sky
+  marks = Marks(sky, scene.selected, scene.nudge)
   targets.paint_rings(pen, scene.puzzle, scene.turn, sky)
-  guides.paint_courses(pen, sky, scene.selected, scene.nudge)
+  guides.paint_courses(pen, marks)
   paint_planets(pen, sky, 0.0)
   if sky.shower() > 0 {
     bodies.paint_sparks(pen, chart.earth_point(sky.month), seconds)
   }
 
-  for clump in sky.dust {
-    bodies.paint_clump(pen, planned_point(scene, clump.place), clump.grains, seconds)
-  }
-
-  if scene.selected is some(place) { guides.paint_selection(pen, sky, place, scene.nudge) }
+  for clump in marks.clumps { bodies.paint_clump(pen, clump.at, clump.grains, seconds) }
+  if scene.selected is some(place) { guides.paint_selection(pen, place, scene.nudge is not none) }
+  for arrow in marks.arrows { guides.paint_arrow(pen, arrow) }
 }
 
 fn paint_planets(pen: Pen, sky: Sky, months: F64) {
   bodies.paint_giant(pen, chart.giant_point(sky.giant, months: months))
   bodies.paint_earth(pen, chart.earth_point(sky.month, months: months))
-}
-
-// A clump that's about to be nudged takes the place of its arrow.
-fn planned_point(scene: Scene, place: Place) -> Point {
-  if scene.nudge is some(nudge) and nudge.from == place {
-    return handles.arrow_point(scene.sky, nudge) else panic("only legal nudges are planned")
-  }
-
-  chart.place_point(place)
 }
