@@ -1,10 +1,17 @@
 // The numbers and arrows that a player plans by. They're laid out here, apart from any canvas, so
 // that tests can read them.
+import ../rules/dust { Clump }
 import ../rules/sky { Nudge, Sky, journey }
 import ../rules/tracks { Direction, Place }
 import ./chart
 import ./handles
 import ./point { Point }
+
+// A number that's this far from the middle of the largest clump can still be read.
+const enough_room = 40.0
+
+// This is less than half the way to the next stop, on either of the inner tracks.
+const sidestep = 44.0
 
 pub data Numeral { at: Point, grains: Int }
 
@@ -26,15 +33,13 @@ pub data Marks {
 }
 
 pub fn Marks.new(sky: Sky, selected: Place?, nudge: Nudge?) -> Marks {
-  var courses = List<Course>(), flings = List<Fling>(), landings = List<Numeral>()
+  var courses = List<Course>(), flings = List<Fling>()
   for clump in sky.dust {
     trip = journey(clump, nudge, sky.giant)
     path = course(months => chart.place_point(trip.start, months: months))
     courses.push(Course { path, is_selected: selected == clump.place })
-    if not trip.is_flung { continue }
-    for piece in trip.pieces {
+    for piece in trip.flung_pieces() {
       flings.push(Fling { from: chart.place_point(trip.end), to: chart.place_point(piece.place) })
-      landings.push(Numeral { at: chart.place_point(piece.place), grains: piece.grains })
     }
   }
 
@@ -45,7 +50,31 @@ pub fn Marks.new(sky: Sky, selected: Place?, nudge: Nudge?) -> Marks {
 
   earth_course = course(months => chart.earth_point(sky.month, months: months))
   arrows = offered_arrows(sky, selected, nudge)
+  bodies = clumps.map(it => it.at) + arrows.map(it => it.at) + [chart.earth_point(sky.month)]
+  landings = place_landings(sky.flung_dust(nudge), bodies)
   Marks { clumps, earth_course, courses, flings, landings, arrows }
+}
+
+// A landing is shown on its stop. If something is there now, it's beside that, on the same track.
+fn place_landings(flung: [Clump], take taken: List<Point>) -> List<Numeral> {
+  var landings = List<Numeral>()
+  for clump in flung {
+    (radius, angle) = (chart.radius(clump.place.track), chart.angle_of(clump.place))
+    spots =
+      [0.0, -sidestep, sidestep].map(along => chart.center.orbit(radius, angle + along / radius))
+    at = spots.max_by(spot => room_at(spot, taken)) else panic("there are three spots")
+    taken.push(at)
+    landings.push(Numeral { at, grains: clump.grains })
+  }
+
+  landings
+}
+
+// All the spots that have enough room score the same, so the first of them is chosen.
+fn room_at(spot: Point, taken: [Point]) -> F64 {
+  var room = enough_room
+  for other in taken { room = min(room, spot.distance_to(other)) }
+  room
 }
 
 // A month's path, which stops short of what's at either end.

@@ -3,6 +3,7 @@ import ../rules/helpers { at, best_line, clump_at }
 import ../rules/levels
 import ../rules/solver { possible_nudges }
 import ../rules/tracks { Track }
+import ./bodies { clump_radius }
 
 data Plan { sky: Sky, selected: Place?, nudge: Nudge? }
 
@@ -40,7 +41,7 @@ test "the first sky's marks, with the clump of 5 aimed into the giant's path" {
   expect shown.arrows.map(arrow => arrow.at) == [stop_point(:swift, 8)]
 }
 
-test "a clump that's aimed at another waits halfway, so that both numbers show" {
+test "a clump that's aimed at another waits halfway there" {
   pair = Sky(:march, Giant { stop: 0 }, [clump_at(:swift, 5, 4), clump_at(:brisk, 7, 12)])
   from = at(:brisk, 7)
   halfway = stop_point(:brisk, 7).toward(stop_point(:swift, 5), 0.5)
@@ -73,6 +74,42 @@ test "each other nudge of the picked clump has an arrow, which points the way th
       tip = arrow.at.orbit(9.0, arrow.heading)
       points_out = chart.center.distance_to(tip) > chart.center.distance_to(arrow.at)
       expect points_out == (direction == :outward)
+    }
+  }
+}
+
+test "pieces that will land on the same stop are shown as one" {
+  pair = Sky(:march, Giant { stop: 15 }, [clump_at(:slow, 11, 3), clump_at(:steady, 8, 5)])
+  expect Marks(pair, none, none).landings == [numeral(:brisk, 7, 5), numeral(:swift, 5, 3)]
+}
+
+test "no landing's number is covered by a clump, an arrow, Earth or another landing" {
+  for plan in plans_on(each(1..=40)) {
+    shown = plan.marks()
+    for index, landing in shown.landings {
+      numerals = shown.clumps + shown.landings[..index] + shown.landings[index + 1..]
+      expect numerals.all(other => is_clear(landing, other.at, clump_radius(other.grains)))
+      expect shown.arrows.all(arrow => is_clear(landing, arrow.at, 19.0))
+      expect is_clear(landing, chart.earth_point(plan.sky.month), 26.0)
+    }
+  }
+}
+
+fn is_clear(landing: Numeral, disc: Point, radius: F64) -> Bool {
+  landing.at.distance_to(disc) > radius + 12.0
+}
+
+test "the landings are where the month really puts the flung dust, grain for grain" {
+  places = Track.all.flat_map(track => List.filled_by(track.length, stop => at(track, stop)))
+  for plan in plans_on(each(1..=40)) {
+    now = plan.sky
+    caught = now.dust.filter(clump => journey(clump, plan.nudge, now.giant).is_flung)
+    landed = Sky(now.month, now.giant, caught).after(plan.nudge).dust
+    landings = plan.marks().landings
+    expect landings.map(it => it.grains) == landed.map(it => Int(it.grains))
+    for index, landing in landings {
+      nearest = places.min_by(place => chart.place_point(place).distance_to(landing.at))
+      expect nearest == landed[index].place
     }
   }
 }

@@ -61,6 +61,10 @@ pub fn Sky.shower(self) -> Int {
 // `end`. The giant may then fling it, and `pieces` is what's left.
 pub data Journey { start: Place, end: Place, is_flung: Bool, pieces: List<Clump> }
 
+pub fn Journey.flung_pieces(self) -> List<Clump> {
+  if @is_flung { @pieces } else { [] }
+}
+
 pub fn journey(clump: Clump, nudge: Nudge?, giant: Giant) -> Journey {
   claim result.start == start_of(clump.place, nudge)
   claim result.end == result.start.advanced()
@@ -107,4 +111,30 @@ pub fn Sky.after(self, nudge: Nudge?) -> Sky {
   for clump in @dust { pieces.append(journey(clump, nudge, @giant).pieces) }
 
   Sky(@month.plus(1), @giant.advanced(), pieces)
+}
+
+// Where the dust that the giant flings this month will land. Pieces that share a stop are joined.
+pub fn Sky.flung_dust(self, nudge: Nudge?) -> List<Clump> {
+  claim are_apart(result)
+  claim every place: Place {
+    grains_at(result, place)
+      == @dust.sum(clump => journey(clump, nudge, @giant).grains_flung_to(place))
+  }
+
+  var pieces = List<Clump>()
+  for done, clump in @dust {
+    invariant total_grains(pieces) <= total_grains(@dust[..done])
+    invariant every place: Place {
+      grains_at(pieces, place)
+        == @dust[..done].sum(it => journey(it, nudge, @giant).grains_flung_to(place))
+    }
+
+    pieces.append(journey(clump, nudge, @giant).flung_pieces())
+  }
+
+  gather(pieces)
+}
+
+spec fn Journey.grains_flung_to(self, place: Place) -> Int {
+  if @is_flung { grains_at(@pieces, place) } else { 0 }
 }
