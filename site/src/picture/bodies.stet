@@ -63,6 +63,8 @@ pub fn clump_radius(grains: Int) -> F64 { 14.0 + 2.6 * F64(grains).sqrt() }
 
 // A clump shows its number, and has that many grains swirling round it.
 pub fn paint_clump(pen: Pen, at: Point, grains: Int, seconds: F64) {
+  claim label(text: "{grains}") called
+
   radius = clump_radius(grains)
   glow(pen, at, radius * 2.6, dust_color.faded(0.6))
   for grain in 0..grains {

@@ -26,6 +26,8 @@ fn paint_course(pen: Pen, path: [Point], color: Color) {
 }
 
 fn paint_landing(pen: Pen, landing: Numeral) {
+  claim label(text: "{landing.grains}") called
+
   radius = clump_radius(landing.grains)
   disc(pen, landing.at, radius, ink)
   ring(pen, landing.at, radius, giant_color, width: 2.0)

@@ -1,17 +1,11 @@
 import test_tabs { BrowserTab, css, open_blank_tab, wait }
 import ../friends { Friend }
+import ../looking { color_at, on_screen, stop_point }
 import ../picture/bodies
-import ../picture/brush { Color, rgb }
 import ../playing { advance, choose_sky, open_game, plan_first_nudge, showers, status }
 import ../rules/tracks { Place, Track }
 
 with test_tabs
-
-fn stop_point(track: Track, stop: Int) -> Point { chart.place_point(Place { track, stop }) }
-
-fn on_screen(tab: BrowserTab, point: Point) -> Point {
-  point * (tab.bounding_box(css("#chart")).width / chart.size)
-}
 
 fn move_to(tab: BrowserTab, point: Point) {
   at = on_screen(tab, point)
@@ -22,12 +16,6 @@ fn click_at(tab: BrowserTab, point: Point) {
   move_to(tab, point)
   tab.pointer_down()
   tab.pointer_up()
-}
-
-fn color_at(tab: BrowserTab, point: Point) -> Color {
-  at = on_screen(tab, point)
-  found = tab.color_at(css("#chart"), at.x, at.y)
-  rgb(found.r, found.g, found.b)
 }
 
 // Reads the canvas beside where each stop's number would be.
