@@ -88,6 +88,54 @@ test "a hint says when to wait, and when it's too late" {
   expect this_month(tab) == "Oct"
 }
 
+test "after a wasted nudge, a hint puts it right, and the win counts both" {
+  set_time_limit(120s)
+  tab = open_game()
+  plan_first_nudge(tab)
+  advance(tab)
+  tab.click("Back to the chart")
+  tab.click("Clump of 5 at Brisk stop 13")
+  tab.click("Outward")
+  advance(tab)
+  tab.click("Hint")
+  expect status(tab) == "Nudge the clump of 5 inward, as shown. It takes 1 nudge from here."
+  advance(tab)
+  tab.click("Back to the chart")
+  tab.click("Hint")
+  expect status(tab) == "Just wait. Everything is on course."
+  advance(tab)
+  expect tab.texts(css(".verdict p"))
+    == ["Three promises kept, with 3 nudges. It can be done in 1."]
+}
+
+test "after a nudge that can't be put right, a hint names the month that it was made in" {
+  tab = open_game()
+  choose_sky(tab, 2)
+  tab.click("Clump of 2 at Swift stop 8")
+  tab.click("Outward")
+  pass_months(tab, 2)
+  tab.click("Hint")
+  expect status(tab) == "From here it can't be done in 1 nudge. Go back to August."
+  tab.click("Go back to August")
+  tab.click("Hint")
+  expect status(tab) == "Wait this month. It takes 1 nudge from here."
+}
+
+test "missing the last night names its friend, and saves no stars" {
+  set_time_limit(120s)
+  tab = open_game()
+  plan_first_nudge(tab)
+  pass_months(tab, 3)
+  tab.click("Back to the chart")
+  tab.click("Clump of 8 at Swift stop 0")
+  tab.click("Outward")
+  advance(tab)
+  expect status(tab).starts_with("Juno was promised 8 grains, and none fell.")
+  expect standings(tab) == ["Kept", "Kept", "Missed"]
+  tab.click("Skies")
+  expect tab.is_visible("Sky 1, First Light, 0 of 3 stars")
+}
+
 test "the page fits a small phone" {
   tab = open_game()
   choose_sky(tab, 12)

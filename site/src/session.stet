@@ -39,6 +39,25 @@ pub live stars = stars_for(@game.nudge_count(), @level.par)
 // The game as it would be after the planned move.
 pub live forecast = with_move(@game, @nudge)
 
+// The page's tests check these after every event.
+tested claim @game.puzzle == @level.puzzle
+
+tested claim if @selected is some(place) {
+  @outcome == :playing and @sky.clump_at(place) is not none
+}
+
+tested claim if @nudge is some(planned) { @selected == planned.from and @sky.allows(planned) }
+
+// A hint is never left over from another move or another plan.
+tested claim if @hint is some(:play(move, _)) { @nudge == move }
+tested claim @hint is none or @hint == hint_for(@game, @level.par)
+
+// A friend only sees a shower on their own night, and only if it's as strong as was promised.
+tested claim if @guest is some(friend) {
+  night = @game.puzzle.nights[Int(friend)]
+  night.turn == @game.turn() and @sky.shower() >= night.grains
+}
+
 fn with_move(take trial: Game, move: Nudge?) -> Game {
   _ = trial.play(move)
   trial

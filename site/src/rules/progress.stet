@@ -8,6 +8,8 @@ pub data Progress { level: LevelNumber = 1, stars: Map<Int, Stars> = Map() }
 pub Progress is Json
 
 pub fn stars_for(nudges: Int, par: Int) -> Stars {
+  claim (result == 3) == (nudges <= par) and (result == 1) == (nudges > par + 2)
+
   if nudges <= par { 3 } else if nudges - par <= 2 { 2 } else { 1 }
 }
 

@@ -12,3 +12,13 @@ test "dust that's left at a rendezvous always meets Earth on time, and whole" {
   for _ in 0..months { sky = sky.after(none) }
   expect sky.shower() == 9
 }
+
+test "there's a rendezvous whenever dust could drift to Earth without meeting the giant" {
+  (month, planet, months) = (each(Month.all), Giant { stop: each(0..30) }, each(1..12))
+  track = crossing(month.plus(months))?.place.track else return
+  for stop in 0..track.length {
+    var sky = Sky(month, planet, [clump_at(track, stop, 9)])
+    for _ in 0..months { sky = sky.after(none) }
+    expect (sky.shower() == 9) == (rendezvous(Sky(month, planet, []), months) == at(track, stop))
+  }
+}
