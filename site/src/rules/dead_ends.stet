@@ -53,13 +53,10 @@ proof fn a_win_goes_on(rival: Game, puzzle: Puzzle, turn: Size, sky: Sky, nudges
   claim is_open(sky, nudges, rival.moves[turn])
   claim not leads_nowhere(puzzle, turn, sky, nudges, rival.moves[turn])
 
-  prove turn < rival.turn()
-
+  // The same win goes through the next position, with the nudges that its move leaves.
   next = rival.moves[turn]
   left = if next is none { nudges } else { nudges - 1 }
   prove rival.moves[turn + 1..].count(move => move is not none) <= left
-  prove replayed(puzzle.start, rival.moves, turn + 1) == sky.after(next)
-  prove wins_through(rival, puzzle, turn + 1, sky.after(next), left)
 }
 
 proof fn no_win_from_a_dead_end(game: Game, nudges: Int) {

@@ -31,6 +31,8 @@ pub fn hint_for(game: Game, budget: Int) -> Hint? {
   var earlier = copy game
   for turn in reverse 0..game.turn() {
     invariant is_rewound(game, earlier) and earlier.turn() == turn
+
+    // Each later turn has been tried in vain, so the first that works is the latest.
     invariant is_lost_since(game, turn, budget)
 
     earlier.rewind(turn)
