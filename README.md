@@ -30,28 +30,42 @@ In each month one clump may be nudged, then everything advances, then the giant 
 - The giant circles the other way, and reaches only the two outer tracks. It passes dust that it meets during the month, or starts beside. Those stops are shaded orange.
 - It flings a clump two tracks inward. One of 4 grains or more splits in half, between the two inner tracks.
 - Clumps that end a month on the same stop stick together.
+- Dust that's nudged or flung lands on the nearest stop of its new track, or of two that are equally near, the one ahead.
+- An orange number on the chart is the flung dust that will land on a stop, without any that drifts there. It's beside the stop while something else is on it.
+- A hint looks for a win in up to par *more* nudges, however many have been spent. So after a wasted nudge it leads to a win, but not always to three stars.
 
 ## What's proved
 
-These hold for every sky, of the code in site/src/rules, whenever its calls return.
+These hold for every sky and every game, whenever the code's calls return. A month, a replay and a game's outcome are also proved never to panic. All but the last are about the code in site/src/rules.
 
 - Each month, Earth, the giant and every clump advance by just their own track's steps.
-- A nudge moves one clump, to the nearest stop of the touching track on that side.
+- A nudge is allowed just when there's a clump on its stop and a track on that side. It moves that one clump, to the nearest stop of that track.
 - There's a shower just when dust is on that month's crossing, and its strength is the grains there.
 - No split, merge or month changes the total grains, at any point in a game.
-- On the outer tracks, no dust goes by the giant without being flung, even as it's nudged, and none is flung that the giant doesn't come within half a stop of. Flung dust lands on the inner tracks. A large clump becomes two that differ by at most a grain, and a small one stays whole.
-- A game is won just when all three nights have come with showers that are strong enough, and missed just when one has come without. A move is refused just when the game is over or the sky doesn't allow its nudge.
-- Recording a win never lowers any sky's stars.
+- On the outer tracks, no dust goes by the giant without being flung, even as it's nudged. None is flung that the giant doesn't come within half a stop of, or that's on an inner track.
+- A flung clump of up to 3 grains lands whole, two tracks inward. A larger one becomes two that differ by at most a grain: the larger lands two tracks inward, and the lesser on the other inner track. Each lands on the stop nearest to where the clump had got.
+- Each sky of a game is the one before it after that month's move, and a forecast is what waiting would bring. Going back drops just the later moves, and changes no earlier sky. Each month that wasn't a wait counts as one nudge.
+- A game is won just when all three nights have come with showers that are strong enough. It's missed just when one has come without, and it names the first. A move is refused just when the game is over or the sky doesn't allow its nudge.
+- No sky can be won in fewer nudges than its par, and that includes every made-up one. The solver is proved to miss no win. For the twelve charted skies, the compiler runs that solver, and the proof fails unless it finds just their pars.
+- A hint's move starts a win in the nudges that it says, and no win from there takes fewer. A hint to go back is only given when its allowance of nudges isn't enough, and names the latest month from which it is. Until the game is won, there's a hint whenever there's such a month.
+- A win earns three stars in par, two in up to two nudges more, and otherwise one. Recording it never lowers any sky's stars.
+- The grains that are worked out for a landing are all those that the giant will fling to that stop.
+- Painting a clump or a landing labels it with the grains that it was given. Giving it the right ones, in the right place, is only tested.
+
+## What's checked as it runs
+
+That the solver's moves win, and so a hint's, is checked on every call. So is that a made-up sky can be won in its par. If either were false, the page would report an error, and not show a wrong answer.
 
 ## What's only tested
 
-- That the crossings are where the drawn tracks cross, which stop flung dust lands on, which nudges a sky allows, and that a game replays its moves in the right months.
-- That par is the fewest nudges that win, for the first 40 skies. The solver is compared with trying every move on smaller puzzles. That its answer wins is checked on every call.
-- Hints, made-up skies, how many stars a win earns, and that dust in a ring arrives on time.
-- All of the page. Tests in Chromium play it by mouse, touch and keys, and read back its words and the canvases' pixels. The numbers and arrows on the chart were only checked by eye.
+- The numbers in the table above, the crossings' stops, and the bearings by which the giant meets dust. The proofs take those as given. rules/model.tests has the rules again, in code of its own. It's compared with the game on every stop and nudge, wherever the giant is, and on random games. Trying every move in it gives the pars of the first 40 skies.
+- That the solver and the making up of a sky finish, and pass those checks. Hints are followed to a win on the charted skies, after each single nudge off the best line.
+- That dust arrives whole and on time just when it's in a ring, of all the dust on that ring's track.
+- The chart's layout. The crossings are where the drawn tracks cross. The clumps' numbers, the arrows and the landings are tested for every plan along the best lines of the first 40 skies, where no landing's number is covered.
+- The rest of the page, including that it passes the rules the right game and par. Tests in Chromium play it by mouse, touch and keys, and read back its words and the canvases' pixels, with the digits and arrowheads of one position. After each of their events, they check that the plan is legal, the hint is up to date, and a friend only sees a shower that keeps their promise.
 
 ## The code
 
-In site/src, rules/ has no vars or views, picture/ paints the canvases, session.stet holds the game that's being played, and views/ has the markup.
+In site/src, rules/ has no vars or views, picture/ lays out the chart's marks and paints the canvases, session.stet holds the game that's being played, and views/ has the markup.
 
 The page uses Stet's look, icons, dialogs and shortcuts. It leaves out extra/undo, since a game is its list of moves and going back only shortens that. It leaves out toasts, since a message here has to stay while you think, and tooltips, since a finger can't hover.

@@ -3,7 +3,7 @@ import ./tracks { Place }
 pub type Grains = Int where it >= 1
 
 // This is far more than any sky has. Up to it, no sum of grains overflows and no list fills up, so
-// a month is proved to have a result, and a claim can speak of moves that nobody has tried.
+// a month is proved never to panic.
 pub const most_grains = 1 << 46
 
 pub data Clump { place: Place, grains: Grains }
