@@ -113,3 +113,16 @@ test "the landings are where the month really puts the flung dust, grain for gra
     }
   }
 }
+
+// The third sky can come to this in May.
+test "two clumps on the outer tracks can both be read, as one is picked and aimed at the other" {
+  pair = Sky(:may, Giant { stop: 16 }, [clump_at(:steady, 1, 6), clump_at(:slow, 1, 5)])
+  from = at(:steady, 1)
+  [aimed, other] =
+    Marks(pair, from, Nudge { from, direction: :outward }).clumps else panic("there are two clumps")
+  expect is_clear(aimed, other.at, clump_radius(other.grains))
+  expect is_clear(other, aimed.at, clump_radius(aimed.grains))
+
+  picked = Marks(pair, from, none)
+  expect picked.arrows.all(arrow => picked.clumps.all(clump => is_clear(clump, arrow.at, 19.0)))
+}
