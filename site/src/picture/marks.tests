@@ -1,3 +1,4 @@
+import ../rules/earth { Month }
 import ../rules/giant { Giant }
 import ../rules/helpers { at, best_line, clump_at }
 import ../rules/levels
@@ -9,14 +10,16 @@ data Plan { sky: Sky, selected: Place?, nudge: Nudge? }
 
 fn Plan.marks(self) -> Marks { Marks(@sky, @selected, @nudge) }
 
-// All that a player can pick and aim, in each month of the level's best line.
+// All that a player can pick and aim.
+fn plans_in(now: Sky) -> List<Plan> {
+  [Plan { sky: now, selected: none, nudge: none }]
+    + now.dust.map(clump => Plan { sky: now, selected: clump.place, nudge: none })
+    + possible_nudges(now).map(nudge => Plan { sky: now, selected: nudge.from, nudge })
+}
+
+// The same, in each month of the level's best line.
 fn plans_on(number: Int) -> List<Plan> {
-  best_line(levels.numbered(number)).flat_map(game => {
-    now = game.sky()
-    [Plan { sky: now, selected: none, nudge: none }]
-      + now.dust.map(clump => Plan { sky: now, selected: clump.place, nudge: none })
-      + possible_nudges(now).map(nudge => Plan { sky: now, selected: nudge.from, nudge })
-  })
+  best_line(levels.numbered(number)).flat_map(game => plans_in(game.sky()))
 }
 
 fn stop_point(track: Track, stop: Int) -> Point { chart.place_point(at(track, stop)) }
@@ -83,20 +86,45 @@ test "pieces that will land on the same stop are shown as one" {
   expect Marks(pair, none, none).landings == [numeral(:brisk, 7, 5), numeral(:swift, 5, 3)]
 }
 
-test "no landing's number is covered by a clump, an arrow, Earth or another landing" {
-  for plan in plans_on(each(1..=40)) {
-    shown = plan.marks()
-    for index, landing in shown.landings {
-      numerals = shown.clumps + shown.landings[..index] + shown.landings[index + 1..]
-      expect numerals.all(other => is_clear(landing, other.at, clump_radius(other.grains)))
-      expect shown.arrows.all(arrow => is_clear(landing, arrow.at, 19.0))
-      expect is_clear(landing, chart.earth_point(plan.sky.month), 26.0)
+// Earth is painted over the landings, but under the clumps.
+fn can_all_be_read(plan: Plan) -> Bool {
+  shown = plan.marks()
+  numerals = shown.clumps + shown.landings
+  shown.landings.all(landing => is_clear(landing, chart.earth_point(plan.sky.month), 26.0))
+    and every index, number in numerals {
+      others = numerals[..index] + numerals[index + 1..]
+      others.all(other => is_clear(number, other.at, clump_radius(other.grains)))
+        and shown.arrows.all(arrow => is_clear(number, arrow.at, 19.0))
     }
-  }
 }
 
-fn is_clear(landing: Numeral, disc: Point, radius: F64) -> Bool {
-  landing.at.distance_to(disc) > radius + 12.0
+fn is_clear(number: Numeral, disc: Point, radius: F64) -> Bool {
+  number.at.distance_to(disc) > radius + 12.0
+}
+
+test "every number can be read, along each best line" {
+  for plan in plans_on(each(1..=40)) { expect can_all_be_read(plan) }
+}
+
+// One of the three stops on a track that are nearest to some bearing.
+data Spot { track: Track, along: Int, grains: Int } where -1 <= along <= 1 and 1 <= grains <= 24
+
+test "every number can be read, however the dust is crowded together" (
+  month: Month,
+  planet: Giant,
+  around: Place,
+  spots: [Spot; 6],
+) {
+  // No sky has more than this many grains, which are shared out until they run out.
+  var grains_left = 24, dust = List<Clump>()
+  for index, spot in spots {
+    grains = min(spot.grains, grains_left - (spots.size - 1 - index))
+    grains_left -= grains
+    stop = (around.alongside(spot.track).stop + spot.along).floor_mod(spot.track.length)
+    dust.push(clump_at(spot.track, stop, grains))
+  }
+
+  for plan in plans_in(Sky(month, planet, dust)) { expect can_all_be_read(plan) }
 }
 
 test "the landings are where the month really puts the flung dust, grain for grain" {
