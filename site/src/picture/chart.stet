@@ -36,6 +36,13 @@ pub fn stop_angle(track: Track) -> F64 { tau / F64(track.length) }
 
 pub fn angle_of(place: Place) -> F64 { F64(place.stop) * stop_angle(place.track) }
 
+// The points on a stop's track that are just behind it and just ahead. Each is clear of the largest
+// clump on that stop, and less than half the way to the next.
+pub fn beside(place: Place) -> List<Point> {
+  distance = radius(place.track)
+  [-44.0, 44.0].map(along => center.orbit(distance, angle_of(place) + along / distance))
+}
+
 // In these three, `months` is how long the body has been traveling since it left the stop.
 pub fn place_point(place: Place, months: F64 = 0.0) -> Point {
   traveled = months * F64(place.track.steps) * stop_angle(place.track)

@@ -12,12 +12,12 @@ const drag_distance = 22.0
 
 pub type Handle = clump(Place) | arrow(Direction)
 
-// A nudge's arrow is on the stop that it leads to. If there's a clump there already, it's halfway,
-// so that both can be pressed.
+// A nudge's arrow is on the stop that it leads to. If there's a clump there already, it's beside
+// that, on the nearer side, so that both can be read and pressed.
 pub fn arrow_point(sky: Sky, nudge: Nudge) -> Point? {
   landing = try nudge.from.nudged(nudge.direction)
-  share = if sky.clump_at(landing) is none { 1.0 } else { 0.5 }
-  chart.place_point(nudge.from).toward(chart.place_point(landing), share)
+  if sky.clump_at(landing) is none { return chart.place_point(landing) }
+  chart.beside(landing).min_by(spot => spot.distance_to(chart.place_point(nudge.from)))
 }
 
 pub fn nearest(sky: Sky, selected: Place?, to: Point) -> Handle? {

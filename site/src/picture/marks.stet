@@ -10,9 +10,6 @@ import ./point { Point }
 // A number that's this far from the middle of the largest clump can still be read.
 const enough_room = 40.0
 
-// This is less than half the way to the next stop, on either of the inner tracks.
-const sidestep = 44.0
-
 pub data Numeral { at: Point, grains: Int }
 
 // Where a clump will travel this month.
@@ -59,9 +56,7 @@ pub fn Marks.new(sky: Sky, selected: Place?, nudge: Nudge?) -> Marks {
 fn place_landings(flung: [Clump], take taken: List<Point>) -> List<Numeral> {
   var landings = List<Numeral>()
   for clump in flung {
-    (radius, angle) = (chart.radius(clump.place.track), chart.angle_of(clump.place))
-    spots =
-      [0.0, -sidestep, sidestep].map(along => chart.center.orbit(radius, angle + along / radius))
+    spots = [chart.place_point(clump.place)] + chart.beside(clump.place)
     at = spots.max_by(spot => room_at(spot, taken)) else panic("there are three spots")
     taken.push(at)
     landings.push(Numeral { at, grains: clump.grains })

@@ -44,12 +44,17 @@ test "the first sky's marks, with the clump of 5 aimed into the giant's path" {
   expect shown.arrows.map(arrow => arrow.at) == [stop_point(:swift, 8)]
 }
 
-test "a clump that's aimed at another waits halfway there" {
-  pair = Sky(:march, Giant { stop: 0 }, [clump_at(:swift, 5, 4), clump_at(:brisk, 7, 12)])
-  from = at(:brisk, 7)
-  halfway = stop_point(:brisk, 7).toward(stop_point(:swift, 5), 0.5)
-  expect Marks(pair, from, Nudge { from, direction: :inward }).clumps
-    == [numeral(:swift, 5, 4), Numeral { at: halfway, grains: 12 }]
+test "a clump that's aimed at another waits beside it, on the side that it comes from" {
+  (from, to, side) = each((at(:brisk, 4), at(:swift, 3), -1.0), (at(:brisk, 3), at(:swift, 2), 1.0))
+  pair = Sky(:march, Giant { stop: 0 }, [
+    Clump { place: to, grains: 4 },
+    Clump { place: from, grains: 12 },
+  ])
+  [other, aimed] =
+    Marks(pair, from, Nudge { from, direction: :inward }).clumps else panic("there are two clumps")
+  beside = chart.center.orbit(190.0, chart.angle_of(to) + side * 44.0 / 190.0)
+  expect other == numeral(:swift, to.stop, 4)
+  expect aimed.grains == 12 and aimed.at.distance_to(beside) < 0.01
 }
 
 test "each course leads to where its body will be, and each clump shows its grains" {

@@ -3,13 +3,16 @@ import ../friends { Friend }
 import ../looking { color_at, on_screen, stop_point }
 import ../picture/bodies
 import ../playing { advance, choose_sky, open_game, plan_first_nudge, showers, status }
+import ../rules/giant { Giant }
+import ../rules/helpers { at, clump_at }
+import ../rules/sky { Nudge, Sky }
 import ../rules/tracks { Place, Track }
 
 with test_tabs
 
 fn move_to(tab: BrowserTab, point: Point) {
-  at = on_screen(tab, point)
-  tab.point_at(css("#chart"), at.x, at.y)
+  pixel = on_screen(tab, point)
+  tab.point_at(css("#chart"), pixel.x, pixel.y)
 }
 
 fn click_at(tab: BrowserTab, point: Point) {
@@ -187,7 +190,9 @@ test "of two clumps side by side, either can be picked, or one nudged into the o
   click_at(tab, inner)
   click_at(tab, outer)
   expect status(tab).starts_with("The clump of 12 will stay")
-  click_at(tab, outer.toward(inner, 0.5))
+  sky = Sky(:april, Giant { stop: 15 }, [clump_at(:swift, 5, 4), clump_at(:brisk, 7, 12)])
+  nudge = Nudge { from: at(:brisk, 7), direction: :inward }
+  click_at(tab, handles.arrow_point(sky, nudge) else panic("there's a track inside the Brisk one"))
   advance(tab)
   expect tab.texts(css(".clump")) == ["16"]
 }
