@@ -159,3 +159,13 @@ test "two clumps on the outer tracks can both be read, as one is picked and aime
   picked = Marks(pair, from, none)
   expect picked.arrows.all(arrow => picked.clumps.all(clump => is_clear(clump, arrow.at, 19.0)))
 }
+
+test "a landing that's between an arrow and another landing can be read" {
+  dust = [
+    clump_at(:brisk, 0, 1), clump_at(:slow, 23, 1), clump_at(:slow, 22, 1), clump_at(:brisk, 13, 1),
+    clump_at(:steady, 18, 2),
+  ]
+
+  crowd = Sky(:april, Giant { stop: 0 }, dust)
+  expect can_all_be_read(Plan { sky: crowd, selected: at(:steady, 18), nudge: none })
+}
