@@ -48,21 +48,26 @@ pub fn Marks.new(sky: Sky, selected: Place?, nudge: Nudge?) -> Marks {
   earth_course = course(months => chart.earth_point(sky.month, months: months))
   arrows = offered_arrows(sky, selected, nudge)
   bodies = clumps.map(it => it.at) + arrows.map(it => it.at) + [chart.earth_point(sky.month)]
-  landings = place_landings(sky.flung_dust(nudge), bodies)
+  landings = place_landings(sky.flung_dust(nudge), bodies).landings
   Marks { clumps, earth_course, courses, flings, landings, arrows }
 }
 
-// A landing is shown on its stop. If something is there now, it's beside that, on the same track.
-fn place_landings(flung: [Clump], take taken: List<Point>) -> List<Numeral> {
-  var landings = List<Numeral>()
-  for clump in flung {
-    spots = [chart.place_point(clump.place)] + chart.beside(clump.place)
-    at = spots.max_by(spot => room_at(spot, taken)) else panic("there are three spots")
-    taken.push(at)
-    landings.push(Numeral { at, grains: clump.grains })
-  }
+// `room` is that of the landing which has the least.
+data Layout { landings: List<Numeral>, room: F64 }
 
-  landings
+// A landing is shown on its stop. If something is there now, it's beside that, on the same track.
+// One's choice can crowd the next, and there are only a few, so this tries every way.
+fn place_landings(flung: [Clump], taken: [Point]) -> Layout {
+  clump = flung.first() else return Layout { landings: [], room: enough_room }
+  layouts = ([chart.place_point(clump.place)] + chart.beside(clump.place)).map(at => {
+    rest = place_landings(flung[1..], taken + [at])
+    Layout {
+      landings: [Numeral { at, grains: clump.grains }] + rest.landings,
+      room: min(room_at(at, taken), rest.room),
+    }
+  })
+
+  layouts.max_by(layout => layout.room) else panic("there are three spots")
 }
 
 // All the spots that have enough room score the same, so the first of them is chosen.
