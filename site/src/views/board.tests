@@ -139,6 +139,17 @@ test "a planned clump can be dragged back" {
   expect tab.is_visible("Wait until May")
 }
 
+test "a clump that's dragged back from the Swift track isn't aimed the other way" {
+  tab = open_game()
+  tab.click("Clump of 5 at Brisk stop 11")
+  tab.click("Inward")
+  move_to(tab, stop_point(:swift, 8))
+  tab.pointer_down()
+  move_to(tab, stop_point(:brisk, 11))
+  tab.pointer_up()
+  expect status(tab) == "The clump of 5 will stay on the Brisk track, and go 2 stops."
+}
+
 test "a drag that the night sky interrupts is over" {
   tab = open_game()
   plan_first_nudge(tab)
