@@ -38,8 +38,9 @@ pub fn drag_direction(from: Point, to: Point) -> Direction? {
   if outward > 0.0 { :outward } else { :inward }
 }
 
-// Where a drag would have begun, to have brought a clump one track in `direction` to `point`.
-pub fn drag_origin(point: Point, direction: Direction) -> Point {
-  back = if direction == :inward { 2.0 } else { -2.0 }
-  point.orbit(back * drag_distance, chart.center.angle_to(point))
+// Where a drag would have begun, to have made this nudge by the time that it got to `point`.
+pub fn drag_origin(point: Point, nudge: Nudge) -> Point {
+  landing = nudge.from.nudged(nudge.direction) else panic("only a legal nudge has an arrow")
+  back = chart.radius(nudge.from.track) - chart.radius(landing.track)
+  point.orbit(back, chart.center.angle_to(point))
 }

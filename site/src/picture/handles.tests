@@ -20,7 +20,12 @@ test "a clump that's dragged to a track is aimed at that one, wherever it was ta
     for (aim, start) in spots {
       for off_center in [-20.0, 0.0, 20.0] {
         pressed = start.orbit(off_center, chart.center.angle_to(start))
-        origin = if aim is some(direction) { drag_origin(pressed, direction) } else { pressed }
+        origin = if aim is some(direction) {
+          drag_origin(pressed, Nudge { from, direction })
+        } else {
+          pressed
+        }
+
         for (wanted, end) in spots {
           expect drag_direction(origin, end.orbit(off_center, chart.center.angle_to(end))) == wanted
         }

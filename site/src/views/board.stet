@@ -61,7 +61,8 @@ fn press(event: PointerEvent) {
     }
     some(:arrow(direction)) => {
       session.aim(direction)
-      @drag = Drag { pointer: event.id, from: handles.drag_origin(on_chart(event), direction) }
+      nudge = session.nudge else panic("only a legal nudge has an arrow")
+      @drag = Drag { pointer: event.id, from: handles.drag_origin(on_chart(event), nudge) }
     }
     none => session.select(none)
   }
