@@ -150,6 +150,16 @@ test "a clump that's dragged back from the Swift track isn't aimed the other way
   expect status(tab) == "The clump of 5 will stay on the Brisk track, and go 2 stops."
 }
 
+test "a hint that's asked for in the middle of a drag isn't turned round by it" {
+  tab = open_game()
+  move_to(tab, stop_point(:swift, 1))
+  tab.pointer_down()
+  tab.press("h")
+  move_to(tab, chart.center)
+  tab.pointer_up()
+  expect status(tab).starts_with("Nudge the clump of 3 outward")
+}
+
 test "a drag that the night sky interrupts is over" {
   tab = open_game()
   plan_first_nudge(tab)
