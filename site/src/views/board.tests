@@ -160,6 +160,22 @@ test "a hint that's asked for in the middle of a drag isn't turned round by it" 
   expect status(tab).starts_with("Nudge the clump of 3 outward")
 }
 
+test "once its clump is no longer the picked one, nothing that a drag does changes the page" {
+  set_time_limit(120s)
+  keys = each("left o", "right o", "h", "n right o")
+  tab = open_game()
+  choose_sky(tab, 2)
+  (from, to) = (on_screen(tab, stop_point(:swift, 9)), on_screen(tab, chart.center))
+  tab.finger_down(css("#chart"), from.x, from.y)
+  expect status(tab).starts_with("The clump of 5")
+  for key in keys.words() { tab.press(key) }
+  before = tab.screen()
+  tab.finger_move(css("#chart"), to.x, to.y)
+  expect tab.screen() == before
+  tab.cancel_touch()
+  expect tab.screen() == before
+}
+
 test "a drag that the night sky interrupts is over" {
   tab = open_game()
   plan_first_nudge(tab)
