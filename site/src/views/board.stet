@@ -6,9 +6,10 @@ import ../picture/chart
 import ../picture/handles
 import ../picture/orrery { Scene }
 import ../picture/point { Point }
+import ../rules/tracks { Direction, Place }
 import ../session
 
-data Drag { pointer: Int, from: Point }
+data Drag { pointer: Int, clump: Place, from: Point }
 
 var drag: Drag? = none
 var is_over_handle = false
@@ -57,12 +58,16 @@ fn press(event: PointerEvent) {
   match handles.nearest(session.sky, session.selected, on_chart(event)) {
     some(:clump(place)) => {
       session.select(place)
-      @drag = Drag { pointer: event.id, from: on_chart(event) }
+      @drag = Drag { pointer: event.id, clump: place, from: on_chart(event) }
     }
     some(:arrow(direction)) => {
       session.aim(direction)
       nudge = session.nudge else panic("only a legal nudge has an arrow")
-      @drag = Drag { pointer: event.id, from: handles.drag_origin(on_chart(event), nudge) }
+      @drag = Drag {
+        pointer: event.id,
+        clump: nudge.from,
+        from: handles.drag_origin(on_chart(event), nudge),
+      }
     }
     none => session.select(none)
   }
@@ -71,12 +76,18 @@ fn press(event: PointerEvent) {
 fn follow(event: PointerEvent) {
   @is_over_handle = handles.nearest(session.sky, session.selected, on_chart(event)) is not none
   if @drag is some(held) and held.pointer == event.id {
-    session.aim(handles.drag_direction(held.from, on_chart(event)))
+    held.aim(handles.drag_direction(held.from, on_chart(event)))
   }
 }
 
 fn cancel_drag(event: PointerEvent) {
-  if @drag?.pointer != event.id { return }
-  @drag = none
-  session.aim(none)
+  if @drag is some(held) and held.pointer == event.id {
+    held.aim(none)
+    @drag = none
+  }
+}
+
+// A key may have picked another clump since the drag began.
+fn Drag.aim(self, direction: Direction?) {
+  if session.selected == @clump { session.aim(direction) }
 }
