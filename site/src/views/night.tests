@@ -1,5 +1,7 @@
 import test_tabs { css, wait }
-import ../playing { advance, open_game, plan_first_nudge, standings, status, this_month }
+import ../playing {
+  advance, choose_sky, open_game, plan_first_nudge, standings, status, this_month,
+}
 
 with test_tabs
 
@@ -45,4 +47,14 @@ test "a shower that's undone on its way never opens" {
   tab.click("Undo")
   wait(2s)
   expect not tab.is_visible(css("#night-sky")) and this_month(tab) == "Apr"
+}
+
+test "asking for less motion while a month plays out doesn't lose the next month's shower" {
+  tab = open_game()
+  choose_sky(tab, 2)
+  for _ in 0..2 { tab.click(css("#advance")) }
+  tab.set_reduced_motion(true)
+  tab.click(css("#advance"))
+  wait(2s)
+  expect tab.is_visible(css("#night-sky"))
 }
