@@ -58,6 +58,9 @@ tested claim if @guest is some(friend) {
   night.turn == @game.turn() and @sky.shower() >= night.grains
 }
 
+// The chart and the night sky both wait for the motion, so it's never left with nothing to end it.
+tested claim if @motion is not none { play_out.running }
+
 fn with_move(take trial: Game, move: Nudge?) -> Game {
   _ = trial.play(move)
   trial
