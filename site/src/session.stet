@@ -118,6 +118,7 @@ action play_out(month: Motion) {
   restart if running
 
   if not prefers_stillness() { await animate(month) }
+  @motion = none
 }
 
 fn animate(month: Motion) {
@@ -128,8 +129,6 @@ fn animate(month: Motion) {
     if seconds >= month.duration() { break }
     @motion = Motion { ..month, seconds }
   }
-
-  @motion = none
 }
 
 pub fn rewind(turn: Size) {
