@@ -34,3 +34,10 @@ test "the keys still work after a miss has disabled the button that had the focu
   tab.press("u")
   expect this_month(tab) == "Apr"
 }
+
+test "the help lists the keys in a narrow window too" {
+  tab = open_game()
+  tab.resize(700, 800)
+  tab.click("How to play")
+  expect tab.is_visible("Go on to the next month")
+}
