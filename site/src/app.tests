@@ -143,6 +143,17 @@ test "the page fits a small phone" {
   expect not tab.overflows_horizontally(css("html"))
 }
 
+test "the page, the help and the list of skies say the same in a window of any shape" {
+  set_time_limit(120s)
+  tab = open_game()
+  if each(none, some("How to play"), some("Skies")) is some(button) { tab.click(button) }
+  in_full = tab.screen()
+  for (width, height) in [(320, 640), (700, 800), (844, 390)] {
+    tab.resize(width, height)
+    expect tab.screen() == in_full
+  }
+}
+
 test "a shower that's too faint is forecast as such, and then misses" {
   set_time_limit(120s)
   tab = open_game()
