@@ -46,7 +46,7 @@ pub view Help(on.close) {
         </p>
       </li>
     </ul>
-    <shortcuts.Sheet class="wide-only" commands={keys.commands}/>
+    <shortcuts.Sheet commands={keys.commands}/>
     <footer><button on.click={on.close()}>"Close"</button></footer>
   </dialog.Dialog>
 }
