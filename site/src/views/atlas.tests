@@ -78,3 +78,19 @@ test "choosing the sky that's being played doesn't lose the game" {
   choose_sky(tab, 2)
   expect this_month(tab) == "Sep"
 }
+
+test "a game that's under way outlasts a reload" {
+  tab = open_game()
+  plan_first_nudge(tab)
+  pass_months(tab, 2)
+  tab.reload()
+  expect this_month(tab) == "Jun" and score(tab) == "1 nudge · par 1"
+}
+
+test "choosing the sky that's being played doesn't lose the game after a miss, either" {
+  tab = open_game()
+  choose_sky(tab, 2)
+  pass_months(tab, 4)
+  choose_sky(tab, 2)
+  expect this_month(tab) == "Dec"
+}
