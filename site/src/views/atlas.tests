@@ -94,3 +94,41 @@ test "choosing the sky that's being played doesn't lose the game after a miss, e
   choose_sky(tab, 2)
   expect this_month(tab) == "Dec"
 }
+
+type Interruption = reload | visit_another_sky | choose_this_sky
+
+fn expect_to_outlast(tab: BrowserTab, interruption: Interruption) {
+  if tab.is_visible("Back to the chart") { tab.click("Back to the chart") }
+  before = tab.screen()
+  match interruption {
+    :reload => tab.reload()
+    :visit_another_sky => {
+      choose_sky(tab, 3)
+      tab.press("n")
+      choose_sky(tab, 2)
+    }
+    :choose_this_sky => choose_sky(tab, 2)
+  }
+
+  expect tab.screen() == before
+}
+
+test "however a game was last changed, it's just as it was after any interruption" {
+  set_time_limit(120s)
+  interruption = each(Interruption.all)
+  tab = open_game()
+  tab.set_reduced_motion(true)
+  choose_sky(tab, 2)
+
+  // This is a nudge, two waits that keep a promise, a miss and an undo.
+  for keys in ["left i n", "n n", "n", "u"] {
+    for key in keys.words() { tab.press(key) }
+    expect_to_outlast(tab, interruption)
+  }
+
+  expect this_month(tab) == "Nov" and score(tab) == "1 nudge · par 1"
+  for button in ["Go back to September", "Start over"] {
+    tab.click(button)
+    expect_to_outlast(tab, interruption)
+  }
+}
