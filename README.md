@@ -2,7 +2,7 @@
 
 You've promised three friends a meteor shower, each on a particular night. Nudge clumps of comet dust between four tracks round the sun, so that Earth runs through enough of it on all three. Each promise that you keep plays out in the night sky. There are twelve charted puzzles, called skies, and then as many made-up ones as you like.
 
-Drag a clump to a touching track, see what the calendar forecasts, and go on to the next month. Dust in a dashed ring is on course for the night of that color. The fewest nudges that can win is the sky's par, which earns three stars. Undo and hints are free, and the **?** button has the rules and the keys. The browser remembers your stars and which sky you're on, but not a game in progress.
+Drag a clump to a touching track, see what the calendar forecasts, and go on to the next month. Dust in a dashed ring is on course for the night of that color. The fewest nudges that can win is the sky's par, which earns three stars. Undo and hints are free, and the **?** button has the rules and the keys. The browser remembers your stars, which sky you're on, and your moves on each sky until you win it.
 
     stet run --watch    # serves it at http://127.0.0.1:8080
     stet test           # needs Node 22.15 or later, and Chromium
@@ -32,6 +32,8 @@ In each month one clump may be nudged, then everything advances, then the giant 
 - Clumps that end a month on the same stop stick together.
 - Dust that's nudged or flung lands on the nearest stop of its new track, or of two that are equally near, the one ahead.
 - An orange number on the chart is the flung dust that will land on a stop, without any that drifts there. It's beside the stop while something else is on it.
+- A clump that's aimed at another is drawn beside it, on its new track.
+- A sky has one saved game, so if two tabs play the same sky, the later move is the one that's kept. A nudge that's only planned isn't saved.
 - A hint looks for a win in up to par *more* nudges, however many have been spent. So after a wasted nudge it leads to a win, but not always to three stars.
 
 ## What's proved

@@ -9,14 +9,18 @@ import ./rules/levels { LevelNumber }
 import ./rules/progress { Progress, stars_for }
 import ./rules/sky { Nudge }
 import ./rules/tracks { Direction, Place }
+import ./rules/unfinished { Unfinished }
 
 live saved = storage.slot("progress", Progress {})
 pub live progress = @saved.value
 
+// These are saved apart, so that moves which can't be read don't take the stars with them.
+live saved_games = storage.slot("games", Unfinished {})
+
 // Another tab may open another level, so the saved one is only read when the page loads.
 pub var level_number: LevelNumber = @progress.level
 pub live level = levels.numbered(@level_number)
-pub var game = Game(@level.puzzle)
+pub var game = @saved_games.value.resume(@level_number, @level.puzzle)
 
 // A nudge is only a plan until the month advances, so it can be tried against the forecast.
 pub var selected: Place? = none
@@ -104,12 +108,18 @@ pub fn advance() {
   }
 
   if @outcome == :won { save_win() }
+  save_game()
   play_out(month)
 }
 
 fn save_win() {
   (number, earned) = (@level_number, @stars)
   @saved.change(it => it.record_win(number, earned))
+}
+
+fn save_game() {
+  (number, current) = (@level_number, @game)
+  @saved_games.change(it => it.keep(number, current))
 }
 
 pub fn stop_watching() { @guest = none }
@@ -131,12 +141,18 @@ fn animate(month: Motion) {
   }
 }
 
-pub fn rewind(turn: Size) {
+// Drops whatever belonged to the month that the game has just left.
+fn settle() {
   play_out.stop()
   @motion = none
   @guest = none
-  @game.rewind(turn)
   select(none)
+}
+
+pub fn rewind(turn: Size) {
+  @game.rewind(turn)
+  settle()
+  save_game()
 }
 
 pub fn undo() {
@@ -145,8 +161,8 @@ pub fn undo() {
 
 pub fn open_level(number: LevelNumber) {
   @level_number = number
-  @game = Game(@level.puzzle)
-  rewind(0)
+  @game = @saved_games.value.resume(number, @level.puzzle)
+  settle()
   @saved.change(it => it.level = number)
 }
 

@@ -1,4 +1,4 @@
-// What's remembered between visits.
+// The stars and the level, which are remembered between visits.
 import json { Json }
 import ./levels { LevelNumber }
 

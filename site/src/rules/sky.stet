@@ -1,4 +1,5 @@
 // Where everything is, and what one month does to it.
+import json { Json }
 import ./dust { Clump, are_apart, gather, grains_at, most_grains, total_grains }
 import ./earth { Month, crossing }
 import ./giant { Giant, fling, is_flung_from }
@@ -6,6 +7,7 @@ import ./tracks { Direction, Place }
 
 // Bumps the clump that's at `from`.
 pub data Nudge { from: Place, direction: Direction }
+pub Nudge is Json
 
 // No two clumps share a stop, so a place names one clump, and a nudge can't move two.
 pub type Sky {

@@ -1,5 +1,6 @@
 // The four tracks that dust travels on. They lie one inside another, like the lanes of a stadium,
 // so each touches its neighbors all the way round.
+import json { Json }
 
 // A track has `length` stops, and whatever is on it advances `steps` of them each month.
 pub table Track | title: Str | length: Int | steps: Int {
@@ -9,7 +10,10 @@ pub table Track | title: Str | length: Int | steps: Int {
   slow          | "Slow"     | 24          | 1
 }
 
+pub Track is Json
+
 pub type Direction = inward | outward
+pub Direction is Json
 
 pub table neighbor(track: Track, direction: Direction) -> Track? {
   :swift  | :outward => :brisk
@@ -33,6 +37,7 @@ pub fn Track.stop_width(self) -> Int {
 }
 
 pub data Place { track: Track, stop: Int } where 0 <= stop < track.length
+pub Place is Json
 
 pub fn Place.bearing(self) -> Int { @stop * @track.stop_width() }
 

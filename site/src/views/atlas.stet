@@ -24,7 +24,7 @@ view Entry(number: LevelNumber, on.open) {
     aria-label="Sky {number}, {levels.title_of(number)}, {@stars} of 3 stars"
     aria-current={number == session.level_number}
     on.click={
-      is_under_way = number == session.level_number and session.outcome == :playing
+      is_under_way = number == session.level_number and session.outcome != :won
       if not is_under_way { session.open_level(number) }
       on.open()
     }

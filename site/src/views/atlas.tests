@@ -104,7 +104,7 @@ fn expect_to_outlast(tab: BrowserTab, interruption: Interruption) {
     :reload => tab.reload()
     :visit_another_sky => {
       choose_sky(tab, 3)
-      tab.press("n")
+      for key in ["u", "n"] { tab.press(key) }
       choose_sky(tab, 2)
     }
     :choose_this_sky => choose_sky(tab, 2)
@@ -131,4 +131,28 @@ test "however a game was last changed, it's just as it was after any interruptio
     tab.click(button)
     expect_to_outlast(tab, interruption)
   }
+}
+
+test "a sky that's been won starts afresh, and one whose moves can't be read keeps its stars" {
+  set_time_limit(120s)
+  tab = open_game()
+  plan_first_nudge(tab)
+  pass_months(tab, 4)
+  tab.reload()
+  expect this_month(tab) == "Apr"
+  tab.store(:local, "games", `{"moves": [[1, [{"from": 7}]]]}`)
+  tab.reload()
+  expect this_month(tab) == "Apr"
+  tab.click("Skies")
+  expect tab.is_visible("Sky 1, First Light, 3 of 3 stars")
+}
+
+test "two tabs that take turns on different skies each keep their game" {
+  (first, second) = (open_game(), open_game())
+  choose_sky(first, 2)
+  choose_sky(second, 3)
+  for tab in [first, second, first] { tab.press("n") }
+  choose_sky(first, 3)
+  choose_sky(second, 2)
+  expect this_month(first) == "Jan" and this_month(second) == "Oct"
 }
