@@ -11,3 +11,12 @@ test "no level comes round to a month twice, so a month's name is enough to tell
   set_time_limit(120s)
   expect numbered(each(1..=40)).puzzle.last_turn() < 12
 }
+
+// Stars and moves are saved by a level's number, so a change to the generator would misplace them.
+test "the first made-up level is the one that players have already seen" {
+  dust = [clump(:brisk, 5, 5), clump(:slow, 4, 8), clump(:brisk, 3, 3)]
+  expect numbered(13).puzzle == Puzzle {
+    start: Sky(:february, Giant { stop: 12 }, dust),
+    nights: [night(5, 3), night(6, 3), night(10, 5)],
+  }
+}

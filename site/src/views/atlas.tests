@@ -156,3 +156,18 @@ test "two tabs that take turns on different skies each keep their game" {
   choose_sky(second, 2)
   expect this_month(first) == "Jan" and this_month(second) == "Oct"
 }
+
+// A tab that's frozen doesn't hear of another's saves.
+test "a tab that missed another's win doesn't erase it, by changing skies or by winning" {
+  set_time_limit(120s)
+  tab = open_game()
+  tab.store(:local, "progress", `{"stars": [[5, 2]]}`, is_heard: false)
+  choose_sky(tab, 2)
+  expect tab.stored(:local, "progress") == `{"level":2,"stars":[[5,2]]}`
+
+  choose_sky(tab, 1)
+  plan_first_nudge(tab)
+  tab.store(:local, "progress", `{"stars": [[5, 3]]}`, is_heard: false)
+  pass_months(tab, 4)
+  expect tab.stored(:local, "progress") == `{"level":1,"stars":[[5,3],[1,3]]}`
+}
