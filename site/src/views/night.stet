@@ -2,9 +2,9 @@
 import browser
 import widgets/dialog
 import ../frames { paint_at_each_size, paint_each_frame }
-import ../friends { Friend, shower_date }
+import ../friends { Friend, shower_date, shower_name }
 import ../picture/night_sky
-import ../rules/earth { Month, crossing }
+import ../rules/earth { Month }
 import ../session
 import ./rating { Rating }
 import ./wording { verdict }
@@ -17,7 +17,7 @@ pub view NightView(guest: Friend) {
   <dialog.Dialog class="night" aria-label="The night sky" on.close={session.stop_watching()}>
     <Scenery month={@month} grains={@grains} guest={guest}/>
     <div class="caption {guest.name}">
-      <h2>"The {crossing(@month)?.shower else "meteors"}, {shower_date(@month)}"</h2>
+      <h2>"The {shower_name(@month)}, {shower_date(@month)}"</h2>
       <p class="strength">
         "Earth runs through {@grains.with_noun("grain", "grains")} of comet dust."
       </p>
