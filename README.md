@@ -11,6 +11,12 @@ Drag a clump to a touching track, see what the calendar forecasts, and go on to 
 
 It's written in Stet, whose pages are experimental. It has only been tried in Chromium.
 
+## Questions for the owner
+
+- Should a hint steer for three stars? It looks for a win in up to par *more* nudges, however many have been spent. So after a wasted nudge it may lead to a win of two stars or one, without saying so. It could instead send the player back to the last month from which par can be matched.
+- Should going back be something that can be taken back? Undo, Start over and a press on a past month drop the later moves at once, and there's no redo.
+- Should the giant reach every track? SPEC.md says that it flings "any clump it passes". Here it only passes those on the two outer tracks, and the charted skies' pars depend on that.
+
 ## The rules
 
 | Track | Stops | Steps a month | Crosses Earth's track in |
@@ -34,7 +40,6 @@ In each month one clump may be nudged, then everything advances, then the giant 
 - An orange number on the chart is the flung dust that will land on a stop, without any that drifts there. It's beside the stop while something else is on it.
 - A clump that's aimed at another is drawn beside it, on its new track.
 - A sky has one saved game, so if two tabs play the same sky, the later move is the one that's kept. A nudge that's only planned isn't saved.
-- A hint looks for a win in up to par *more* nudges, however many have been spent. So after a wasted nudge it leads to a win, but not always to three stars.
 
 ## What's proved
 
@@ -51,6 +56,7 @@ These hold for every sky and every game, whenever the code's calls return. A mon
 - No sky can be won in fewer nudges than its par, and that includes every made-up one. The solver is proved to miss no win. For the twelve charted skies, the compiler runs that solver, and the proof fails unless it finds just their pars.
 - A hint's move starts a win in the nudges that it says, and no win from there takes fewer. A hint to go back is only given when its allowance of nudges isn't enough, and names the latest month from which it is. Until the game is won, there's a hint whenever there's such a month.
 - A win earns three stars in par, two in up to two nudges more, and otherwise one. Recording it never lowers any sky's stars.
+- Saving a game keeps all of its moves, or none once it's won, and changes no other sky's. Resuming plays those moves in order, and only stops short where the game is over or a nudge isn't allowed.
 - The grains that are worked out for a landing are all those that the giant will fling to that stop.
 - Painting a clump or a landing labels it with the grains that it was given. Giving it the right ones, in the right place, is only tested.
 
@@ -63,8 +69,9 @@ That the solver's moves win, and so a hint's, is checked on every call. So is th
 - The numbers in the table above, the crossings' stops, and the bearings by which the giant meets dust. The proofs take those as given. rules/model.tests has the rules again, in code of its own. It's compared with the game on every stop and nudge, wherever the giant is, and on random games. Trying every move in it gives the pars of the first 40 skies.
 - That the solver and the making up of a sky finish, and pass those checks. Hints are followed to a win on the charted skies, after each single nudge off the best line.
 - That dust arrives whole and on time just when it's in a ring, of all the dust on that ring's track.
-- The chart's layout. The crossings are where the drawn tracks cross. The clumps' numbers, the arrows and the landings are tested for every plan along the best lines of the first 40 skies, where no landing's number is covered.
-- The rest of the page, including that it passes the rules the right game and par. Tests in Chromium play it by mouse, touch and keys, and read back its words and the canvases' pixels, with the digits and arrowheads of one position. After each of their events, they check that the plan is legal, the hint is up to date, and a friend only sees a shower that keeps their promise.
+- The chart's layout. The crossings are where the drawn tracks cross. The clumps' numbers, the arrows and the landings are tested for every plan along the best lines of the first 40 skies, where no number is covered. Nor is one in random crowds of up to six clumps. A drag aims its clump at the track where it ends, from every stop.
+- That the page saves each change to a game, that the saved text reads back, and that one tab's saves leave the stars and other skies' games that another has saved.
+- The rest of the page, including that it passes the rules the right game and par. Tests in Chromium play it by mouse, touch and keys, and read back its words and the canvases' pixels, with the digits and arrowheads of one position. After each of their events, they check that the plan is legal, the hint is up to date, the chart is never left part way through a month, and a friend only sees a shower that keeps their promise.
 
 ## The code
 
