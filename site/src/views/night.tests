@@ -58,3 +58,19 @@ test "asking for less motion while a month plays out doesn't lose the next month
   wait(2s)
   expect tab.is_visible(css("#night-sky"))
 }
+
+test "the night sky gives way to a next sky that starts in a month with no crossing" {
+  set_time_limit(120s)
+  tab = open_game()
+  tab.set_reduced_motion(true)
+  choose_sky(tab, 5)
+  for _ in 0..6 {
+    if tab.is_visible("Back to the chart") { tab.click("Back to the chart") }
+    for key in ["h", "n"] { tab.press(key) }
+  }
+
+  expect tab.is_visible("The Perseids, August 12")
+  tab.click("Next sky")
+  wait(1s)
+  expect tab.is_visible("6. Hat Trick") and this_month(tab) == "Mar"
+}
