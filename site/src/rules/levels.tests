@@ -20,3 +20,12 @@ test "the first made-up level is the one that players have already seen" {
     nights: [night(5, 3), night(6, 3), night(10, 5)],
   }
 }
+
+test "sky 14 is the one that players have already seen" {
+  dust = [clump(:brisk, 10, 4), clump(:slow, 23, 2), clump(:slow, 1, 2)]
+  expect numbered(14).par == 4
+  expect numbered(14).puzzle == Puzzle {
+    start: Sky(:march, Giant { stop: 12 }, dust),
+    nights: [night(3, 2), night(4, 4), night(5, 2)],
+  }
+}
