@@ -67,6 +67,7 @@ That the solver's moves win, and so a hint's, is checked on every call. So is th
 ## What's only tested
 
 - The numbers in the table above, the crossings' stops, and the bearings by which the giant meets dust. The proofs take those as given. rules/model.tests has the rules again, in code of its own. It's compared with the game on every stop and nudge, wherever the giant is, and on random games. Trying every move in it gives the pars of the first 40 skies.
+- That a sky's number always gives the same puzzle, which saved stars and games rely on. The start, nights and par of skies 1 to 40 are written out in rules/levels.tests.
 - That the solver and the making up of a sky finish, and pass those checks. Hints are followed to a win on the charted skies, after each single nudge off the best line.
 - That dust arrives whole and on time just when it's in a ring, of all the dust on that ring's track.
 - The chart's layout. The crossings are where the drawn tracks cross. The clumps' numbers, the arrows and the landings are tested for every plan along the best lines of the first 40 skies, where no number is covered. Nor is one in random crowds of up to six clumps. A drag aims its clump at the track where it ends, from every stop.
