@@ -1,0 +1,98 @@
+// What the Hint button says and plans, once nudges have been spent.
+import test_tabs { BrowserTab, css }
+import ./playing { choose_sky, open_game, score, status, this_month }
+
+with test_tabs
+
+fn open_sky(number: Int) -> BrowserTab {
+  tab = open_game()
+  tab.set_reduced_motion(true)
+  choose_sky(tab, number)
+  tab
+}
+
+// Makes the planned move, and comes back from any shower but the last.
+fn go_on(tab: BrowserTab) {
+  tab.click(css("#advance"))
+  if tab.is_visible("Back to the chart") { tab.click("Back to the chart") }
+}
+
+fn nudge(tab: BrowserTab, clump: Str, direction: Str) {
+  tab.click("Clump of {clump}")
+  tab.click(direction)
+  go_on(tab)
+}
+
+fn hint(tab: BrowserTab) -> Text {
+  tab.click("Hint")
+  status(tab)
+}
+
+fn expect_stars(tab: BrowserTab, sky: Str, stars: Int) {
+  tab.press("escape")
+  tab.click("Skies")
+  expect tab.is_visible("Sky {sky}, {stars} of 3 stars")
+}
+
+test "after a nudge that costs par, a hint says to go back, and the hints then earn three stars" {
+  set_time_limit(120s)
+  tab = open_sky(12)
+  nudge(tab, "12 at Brisk stop 3", "Inward")
+  expect hint(tab) == "Par can't be matched from here. Go back to February."
+  expect this_month(tab) == "Mar" and tab.is_visible("Wait until April")
+  tab.click("Go back to February")
+  expect hint(tab) == "Wait this month. It takes 5 nudges from here."
+  for _ in 0..10 {
+    tab.click("Hint")
+    go_on(tab)
+  }
+
+  expect score(tab) == "5 nudges · par 5"
+  expect_stars(tab, "12, The Great Storm", 3)
+}
+
+test "after a miss, a hint goes back to before the nudge that cost par" {
+  set_time_limit(120s)
+  tab = open_sky(12)
+  nudge(tab, "12 at Brisk stop 3", "Inward")
+  for _ in 0..4 { go_on(tab) }
+  expect this_month(tab) == "Jul" and status(tab).starts_with("Mira was promised 16 grains")
+  expect hint(tab) == "Par can't be matched from here. Go back to February."
+}
+
+test "once par is overspent, a hint goes back no further than it has to" {
+  set_time_limit(120s)
+  tab = open_sky(9)
+  nudge(tab, "6 at Steady stop 18", "Inward")
+  nudge(tab, "6 at Brisk stop 1", "Outward")
+  nudge(tab, "3 at Swift stop 1", "Outward")
+  nudge(tab, "4 at Brisk stop 1", "Inward")
+  expect this_month(tab) == "Aug" and score(tab) == "4 nudges · par 3"
+  expect hint(tab) == "Par can't be matched from here. Go back to July."
+}
+
+test "a hint says to go back though waiting would win, and can be ignored for fewer stars" {
+  set_time_limit(120s)
+  tab = open_sky(1)
+  nudge(tab, "3 at Steady stop 1", "Outward")
+  nudge(tab, "3 at Slow stop 2", "Inward")
+  expect hint(tab) == "Par can't be matched from here. Go back to May."
+  for _ in 0..2 { go_on(tab) }
+  expect this_month(tab) == "Aug" and score(tab) == "2 nudges · par 1"
+  expect_stars(tab, "1, First Light", 2)
+
+  // The button is disabled once the sky is won, but its key isn't.
+  tab.press("escape")
+  tab.press("h")
+  expect status(tab) == "Three promises kept, with 2 nudges. It can be done in 1."
+}
+
+test "neither of two ways to par is sent back" {
+  set_time_limit(120s)
+  tab = open_sky(11)
+  go_on(tab)
+  expect hint(tab).ends_with("It takes 4 nudges from here.")
+  tab.click("Undo")
+  nudge(tab, "7 at Brisk stop 13", "Outward")
+  expect hint(tab).ends_with("It takes 3 nudges from here.")
+}
