@@ -75,7 +75,7 @@ proof fn a_win_goes_through(game: Game, rival: Game, nudges: Int) {
   the_past_stands(game, rival, game.turn())
 }
 
-proof fn no_win_after_a_miss(game: Game, nudges: Int) {
+pub proof fn no_win_after_a_miss(game: Game, nudges: Int) {
   claim if game.outcome() is :missed(_) { cannot_win(game, nudges) }
 
   if game.outcome() is :missed(_) {

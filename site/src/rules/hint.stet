@@ -1,29 +1,30 @@
-import ./game { Game }
+import ./game { Game, is_par, the_past_stands }
 import ./sky { Nudge }
-import ./solver { cannot_win, solve, wins_from }
+import ./solver { cannot_win, no_win_after_a_miss, solve, wins_from }
 
 // `nudges_left` counts this move's nudge too.
 pub type Hint = play(move: Nudge?, nudges_left: Int) | go_back(turn: Size)
 
-// The next move of the best way on. If `budget` more nudges wouldn't be enough, it's the latest
-// turn from which they would.
-pub fn hint_for(game: Game, budget: Int) -> Hint? {
+// The next move of a win in par, which counts the nudges already made. If there's no such win, it's
+// the latest turn from which there was one.
+pub fn hint_for(game: Game, par: Int) -> Hint? {
   claim if result is some(:play(move, nudges_left)) {
-    nudges_left <= budget
+    game.nudge_count() + nudges_left <= par
       and leads_to_a_win(game, move, nudges_left)
       and cannot_win(game, nudges_left - 1)
   }
 
   claim if result is some(:go_back(turn)) {
     turn < game.turn()
-      and could_win_on(game, turn, budget)
-      and is_lost_since(game, turn + 1, budget)
+      and could_match_par_on(game, turn, par)
+      and is_lost_since(game, turn + 1, par)
   }
 
-  // A player is never left without a hint while there's a way to win.
-  claim if result is none { game.outcome() == :won or is_lost_since(game, 0, budget) }
+  // A player is never left without a hint while there's a way to win, nor given one after a win.
+  claim if result is none { game.outcome() == :won or is_lost_since(game, 0, par) }
+  claim if game.outcome() == :won { result is none }
 
-  if solve(game, budget) is some(solved) {
+  if solve(game, par) is some(solved) {
     move = try solved.moves.get(game.turn())
     return :play(move, solved.nudge_count() - game.nudge_count())
   }
@@ -33,13 +34,55 @@ pub fn hint_for(game: Game, budget: Int) -> Hint? {
     invariant is_rewound(game, earlier) and earlier.turn() == turn
 
     // Each later turn has been tried in vain, so the first that works is the latest.
-    invariant is_lost_since(game, turn, budget)
+    invariant is_lost_since(game, turn, par)
 
     earlier.rewind(turn)
-    if solve(earlier, budget) is not none { return :go_back(turn) }
+    if solve(earlier, par) is not none { return :go_back(turn) }
   }
 
   none
+}
+
+// These three show that from any point in any game, following the hints wins in exactly par.
+pub proof fn there_is_always_a_hint(game: Game, par: Int) {
+  require is_par(game.puzzle, par) and game.outcome() != :won
+  claim if hint_for(game, par) returns given { given is not none }
+
+  start = Game(game.puzzle)
+  prove is_rewound(game, start) and can_match_par(start, par)
+}
+
+// `next` is the game once the player has done what the hint says.
+pub proof fn a_hint_leaves_par_in_reach(game: Game, next: Game, par: Int) {
+  require is_par(game.puzzle, par) and next.puzzle == game.puzzle
+  require match hint_for(game, par) {
+    some(:play(move, _)) => next.moves == game.moves + [move]
+    some(:go_back(turn)) => next.moves == game.moves[..turn]
+    none => false
+  }
+
+  claim can_match_par(next, par)
+  claim if next.outcome() == :won { next.nudge_count() == par }
+}
+
+// While par is in reach, each hint is a move that can be made, and the months soon run out.
+pub proof fn the_hints_then_lead_on(game: Game, par: Int) {
+  require is_par(game.puzzle, par) and can_match_par(game, par) and game.outcome() != :won
+  claim game.outcome() == :playing and game.turn() < game.puzzle.last_turn()
+  claim if hint_for(game, par) returns given {
+    given is some(:play(move, nudges_left))
+      and game.nudge_count() + nudges_left == par
+      and if move is some(nudge) { game.sky().allows(nudge) }
+  }
+
+  no_win_after_a_miss(game, par - game.nudge_count())
+  prove every later: Game {
+    if is_rewound(later, game) and later.moves.get(game.turn()) is some(some(nudge)) {
+      game.sky().allows(nudge)
+    }
+  } by {
+    if is_rewound(later, game) { the_past_stands(game, later, game.turn()) }
+  }
 }
 
 spec fn leads_to_a_win(game: Game, move: Nudge?, nudges: Int) -> Bool {
@@ -48,16 +91,21 @@ spec fn leads_to_a_win(game: Game, move: Nudge?, nudges: Int) -> Bool {
   }
 }
 
-spec fn could_win_on(game: Game, turn: Int, budget: Int) -> Bool {
+// The game can be played on to a win with no more than `par` nudges in all.
+spec fn can_match_par(game: Game, par: Int) -> Bool {
+  not cannot_win(game, par - game.nudge_count())
+}
+
+spec fn could_match_par_on(game: Game, turn: Int, par: Int) -> Bool {
   any earlier: Game {
-    is_rewound(game, earlier) and earlier.turn() == turn and not cannot_win(earlier, budget)
+    is_rewound(game, earlier) and earlier.turn() == turn and can_match_par(earlier, par)
   }
 }
 
-// The budget wouldn't be enough from that turn, or from any since, including this one.
-spec fn is_lost_since(game: Game, turn: Int, budget: Int) -> Bool {
+// Par can't be matched from that turn, or from any since, including this one.
+spec fn is_lost_since(game: Game, turn: Int, par: Int) -> Bool {
   every earlier: Game {
-    if is_rewound(game, earlier) and earlier.turn() >= turn { cannot_win(earlier, budget) }
+    if is_rewound(game, earlier) and earlier.turn() >= turn { not can_match_par(earlier, par) }
   }
 }
 

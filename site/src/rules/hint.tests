@@ -28,11 +28,17 @@ test "a harmless nudge is left to stand, and isn't counted among those that are 
   expect hint_for(game, 1) == :play(none, 0)
 }
 
-test "after any one nudge off a charted level's best line, the hints still lead to a win" {
+test "after any one nudge off a charted level's best line, the hints still lead to a win in par" {
   set_time_limit(120s)
   level = each(levels.charted)
   var game = each(best_line(level))
   expect game.play(each(possible_nudges(game.sky())))
+
+  // A spare nudge in the last month can win over par, and then there's nothing left to hint at.
+  if game.outcome() == :won {
+    expect hint_for(game, level.par) is none
+    return
+  }
 
   // The turn before was on the best line, so there's no call to go back further.
   if hint_for(game, level.par) is some(:go_back(turn)) {
@@ -46,5 +52,6 @@ test "after any one nudge off a charted level's best line, the hints still lead 
     expect game.play(move)
   }
 
-  expect game.outcome() == :won and totals.all(total => total == game.nudge_count())
+  expect game.outcome() == :won and game.nudge_count() == level.par
+  expect totals.all(total => total == level.par)
 }

@@ -4,6 +4,7 @@ import ./earth { Month }
 import ./game { Game }
 import ./giant { Giant }
 import ./helpers { at, clump_at }
+import ./hint { hint_for }
 import ./levels
 import ./puzzle { Puzzle }
 import ./sky { Nudge, Sky }
@@ -162,4 +163,46 @@ test "trying every move in the model gives each level's par" {
   start = model_of(level.puzzle.start)
   expect start.can_win(level.puzzle, 0, level.par)
   expect not start.can_win(level.puzzle, 0, level.par - 1)
+}
+
+// Each choice is a wait, the hint's own move or any nudge, so some games stay near par for a while.
+test "a hint goes back just as far as trying every move in the model says, and then wins in par" (
+  number: u8,
+  choices: List<u8>,
+) {
+  set_time_limit(120s)
+  level = levels.charted[Int(number) % levels.charted.size]
+  var game = Game(level.puzzle), model = model_of(level.puzzle.start), nudges = 0
+  var history: List<(Model, Int)> = [(model, 0)]
+  for choice in choices {
+    bumps = model.bumps()
+    bump: Bump? = match (choice % 3, hint_for(game, level.par)) {
+      (1, some(:play(move, _))) => bumps.first_where(it => move == nudge_of(it))
+      (2, _) => bumps[Int(choice) / 3 % bumps.size]
+      else => none
+    }
+
+    if not game.play(bump.map(nudge_of)) { break }
+    model = model.next(bump)
+    if bump is not none { nudges += 1 }
+    history.push((model, nudges))
+  }
+
+  if game.outcome() == :won {
+    expect hint_for(game, level.par) is none
+    return
+  }
+
+  latest = List.filled_by(history.size, turn => turn).last_where(turn => {
+    (then, spent) = history[turn]
+    spent <= level.par and then.can_win(level.puzzle, turn, level.par - spent)
+  }) else panic("par can be matched from the start")
+
+  if latest < game.turn() {
+    expect hint_for(game, level.par) == :go_back(latest)
+    game.rewind(latest)
+  }
+
+  while hint_for(game, level.par) is some(:play(move, _)) { expect game.play(move) }
+  expect game.outcome() == :won and game.nudge_count() == level.par
 }
