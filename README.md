@@ -2,7 +2,7 @@
 
 You've promised three friends a meteor shower, each on a particular night. Nudge clumps of comet dust between four tracks round the sun, so that Earth runs through enough of it on all three. Each promise that you keep plays out in the night sky. There are twelve charted puzzles, called skies, and then as many made-up ones as you like.
 
-Drag a clump to a touching track, see what the calendar forecasts, and go on to the next month. Dust in a dashed ring is on course for the night of that color. The fewest nudges that can win is the sky's par, which earns three stars. Undo and hints are free, and the **?** button has the rules and the keys. The browser remembers your stars, which sky you're on, and your moves on each sky until you win it.
+Drag a clump to a touching track, see what the calendar forecasts, and go on to the next month. Dust in a dashed ring is on course for the night of that color. The fewest nudges that can win is the sky's par, which earns three stars. Undo and hints are free, hints aim for par, and the **?** button has the rules and the keys. The browser remembers your stars, which sky you're on, and your moves on each sky until you win it.
 
     stet run --watch    # serves it at http://127.0.0.1:8080
     stet test           # needs Node 22.15 or later, and Chromium
@@ -10,12 +10,6 @@ Drag a clump to a touching track, see what the calendar forecasts, and go on to 
     stet release        # writes the site to site/dist
 
 It's written in Stet, whose pages are experimental. It has only been tried in Chromium.
-
-## Questions for the owner
-
-- Should a hint steer for three stars? It looks for a win in up to par *more* nudges, however many have been spent. So after a wasted nudge it may lead to a win of two stars or one, without saying so. It could instead send the player back to the last month from which par can be matched.
-- Should going back be something that can be taken back? Undo, Start over and a press on a past month drop the later moves at once, and there's no redo.
-- Should the giant reach every track? SPEC.md says that it flings "any clump it passes". Here it only passes those on the two outer tracks, and the charted skies' pars depend on that.
 
 ## The rules
 
@@ -32,6 +26,8 @@ In each month one clump may be nudged, then everything advances, then the giant 
 
 - A month may go by without a nudge, and that costs nothing.
 - Each night asks for at least some number of grains. Missing one stops the game until you go back.
+- A hint counts the nudges already made. If par can't be matched, it plans no move, even where a dearer win is left, and names the latest month from which par can be. The player may still play on.
+- Going back drops the later moves at once, and there's no redo.
 - A shower doesn't use up its dust, and dust that flies over a crossing without stopping makes none.
 - The giant circles the other way, and reaches only the two outer tracks. It passes dust that it meets during the month, or starts beside. Those stops are shaded orange.
 - It flings a clump two tracks inward. One of 4 grains or more splits in half, between the two inner tracks.
@@ -54,7 +50,7 @@ These hold for every sky and every game, whenever the code's calls return. A mon
 - Each sky of a game is the one before it after that month's move, and a forecast is what waiting would bring. Going back drops just the later moves, and changes no earlier sky. Each month that wasn't a wait counts as one nudge.
 - A game is won just when all three nights have come with showers that are strong enough. It's missed just when one has come without, and it names the first. A move is refused just when the game is over or the sky doesn't allow its nudge.
 - No sky can be won in fewer nudges than its par, and that includes every made-up one. The solver is proved to miss no win. For the twelve charted skies, the compiler runs that solver, and the proof fails unless it finds just their pars.
-- A hint's move starts a win in the nudges that it says, and no win from there takes fewer. A hint to go back is only given when its allowance of nudges isn't enough, and names the latest month from which it is. Until the game is won, there's a hint whenever there's such a month.
+- There's a hint just when the game isn't won. While par can be matched, it's a move that's allowed, which starts a win in exactly par, and it says how many nudges are left. Otherwise it names the latest month from which par can be matched. Doing what a hint says always leaves par in reach, so following the hints wins in exactly par.
 - A win earns three stars in par, two in up to two nudges more, and otherwise one. Recording it never lowers any sky's stars.
 - Saving a game keeps all of its moves, or none once it's won, and changes no other sky's. Resuming plays those moves in order, and only stops short where the game is over or a nudge isn't allowed.
 - The grains that are worked out for a landing are all those that the giant will fling to that stop.
@@ -68,7 +64,7 @@ That the solver's moves win, and so a hint's, is checked on every call. So is th
 
 - The numbers in the table above, the crossings' stops, and the bearings by which the giant meets dust. The proofs take those as given. rules/model.tests has the rules again, in code of its own. It's compared with the game on every stop and nudge, wherever the giant is, and on random games. Trying every move in it gives the pars of the first 40 skies.
 - That a sky's number always gives the same puzzle, which saved stars and games rely on. The start, nights and par of skies 1 to 40 are written out in rules/levels.tests.
-- That the solver and the making up of a sky finish, and pass those checks. Hints are followed to a win on the charted skies, after each single nudge off the best line.
+- That the solver and the making up of a sky finish, and pass those checks. Hints are followed to a win in par on the charted skies, after each single nudge off the best line, and after random games in which the model says how far to go back.
 - That dust arrives whole and on time just when it's in a ring, of all the dust on that ring's track.
 - The chart's layout. The crossings are where the drawn tracks cross. The clumps' numbers, the arrows and the landings are tested for every plan along the best lines of the first 40 skies, where no number is covered. Nor is one in random crowds of up to six clumps. A drag aims its clump at the track where it ends, from every stop.
 - That the page saves each change to a game, that the saved text reads back, and that one tab's saves leave the stars and other skies' games that another has saved.

@@ -83,27 +83,27 @@ test "a hint says when to wait, and when it's too late" {
   expect tab.is_visible("Wait until September")
   pass_months(tab, 4)
   tab.click("Hint")
-  expect status(tab) == "From here it can't be done in 1 nudge. Go back to October."
+  expect status(tab) == "Par can't be matched from here. Go back to October."
   tab.click("Go back to October")
   expect this_month(tab) == "Oct"
 }
 
-test "after a wasted nudge, a hint puts it right, and the win counts both" {
+test "a wasted nudge can be put right against the hint, and the win counts both" {
   set_time_limit(120s)
   tab = open_game()
   plan_first_nudge(tab)
   advance(tab)
   tab.click("Back to the chart")
+  tab.click("Hint")
+  expect status(tab) == "Just wait. Everything is on course."
   tab.click("Clump of 5 at Brisk stop 13")
   tab.click("Outward")
   advance(tab)
   tab.click("Hint")
-  expect status(tab) == "Nudge the clump of 5 inward, as shown. It takes 1 nudge from here."
-  advance(tab)
-  tab.click("Back to the chart")
-  tab.click("Hint")
-  expect status(tab) == "Just wait. Everything is on course."
-  advance(tab)
+  expect status(tab) == "Par can't be matched from here. Go back to May."
+  tab.click("Clump of 5 at Steady stop 1")
+  tab.click("Inward")
+  pass_months(tab, 2)
   expect tab.texts(css(".verdict p"))
     == ["Three promises kept, with 3 nudges. It can be done in 1."]
 }
@@ -115,7 +115,7 @@ test "after a nudge that can't be put right, a hint names the month that it was 
   tab.click("Outward")
   pass_months(tab, 2)
   tab.click("Hint")
-  expect status(tab) == "From here it can't be done in 1 nudge. Go back to August."
+  expect status(tab) == "Par can't be matched from here. Go back to August."
   tab.click("Go back to August")
   tab.click("Hint")
   expect status(tab) == "Wait this month. It takes 1 nudge from here."

@@ -96,3 +96,9 @@ test "neither of two ways to par is sent back" {
   nudge(tab, "7 at Brisk stop 13", "Outward")
   expect hint(tab).ends_with("It takes 3 nudges from here.")
 }
+
+test "the help says that hints aim for par" {
+  tab = open_game()
+  tab.click("How to play")
+  expect tab.has_text(css("dialog"), "Hints are free, and they aim for par.")
+}

@@ -24,9 +24,9 @@ pub fn hint_for(game: Game, par: Int) -> Hint? {
   claim if result is none { game.outcome() == :won or is_lost_since(game, 0, par) }
   claim if game.outcome() == :won { result is none }
 
-  if solve(game, par) is some(solved) {
-    move = try solved.moves.get(game.turn())
-    return :play(move, solved.nudge_count() - game.nudge_count())
+  if game.outcome() == :won { return none }
+  if solve(game, par - game.nudge_count()) is some(solved) {
+    return :play(solved.moves[game.turn()], solved.nudge_count() - game.nudge_count())
   }
 
   var earlier = copy game
@@ -37,7 +37,7 @@ pub fn hint_for(game: Game, par: Int) -> Hint? {
     invariant is_lost_since(game, turn, par)
 
     earlier.rewind(turn)
-    if solve(earlier, par) is not none { return :go_back(turn) }
+    if solve(earlier, par - earlier.nudge_count()) is not none { return :go_back(turn) }
   }
 
   none

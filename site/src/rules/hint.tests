@@ -21,11 +21,11 @@ test "once the last chance has gone by, the hint is to go back to it" {
   expect hint_for(game, 1) == :go_back(2)
 }
 
-test "a harmless nudge is left to stand, and isn't counted among those that are left" {
+test "a nudge that does no other harm still counts against par" {
   var game = Game(levels.numbered(1).puzzle)
   expect game.play(Nudge { from: at(:steady, 1), direction: :outward })
   expect game.play(Nudge { from: at(:slow, 2), direction: :inward })
-  expect hint_for(game, 1) == :play(none, 0)
+  expect hint_for(game, 1) == :go_back(1)
 }
 
 test "after any one nudge off a charted level's best line, the hints still lead to a win in par" {

@@ -7,7 +7,7 @@ pub view Help(on.close) {
   <dialog.Dialog class="roomy" aria-label="How to play" on.close={on.close()}>
     <h2 tabindex="-1" autofocus>"How to play"</h2>
     <p>
-      "Bring enough comet dust to Earth on all three promised nights. Matching par earns three stars, and up to two nudges more earns two."
+      "Bring enough comet dust to Earth on all three promised nights. Matching par earns three stars, and up to two nudges more earns two. Hints are free, and they aim for par."
     </p>
     <ul>
       <li>

@@ -27,7 +27,7 @@ fn explain(given: Hint) -> Text {
     }
     :go_back(turn) => {
       month = session.game.puzzle.month_on(turn)
-      "From here it can't be done in {nudges_text(session.level.par)}. Go back to {month.title}."
+      "Par can't be matched from here. Go back to {month.title}."
     }
   }
 }
