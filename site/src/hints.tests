@@ -1,6 +1,6 @@
 // What the Hint button says and plans, once nudges have been spent.
 import test_tabs { BrowserTab, css }
-import ./playing { choose_sky, open_game, score, status, this_month }
+import ./playing { choose_sky, go_on, nudge, open_game, score, status, this_month }
 
 with test_tabs
 
@@ -9,18 +9,6 @@ fn open_sky(number: Int) -> BrowserTab {
   tab.set_reduced_motion(true)
   choose_sky(tab, number)
   tab
-}
-
-// Makes the planned move, and comes back from any shower but the last.
-fn go_on(tab: BrowserTab) {
-  tab.click(css("#advance"))
-  if tab.is_visible("Back to the chart") { tab.click("Back to the chart") }
-}
-
-fn nudge(tab: BrowserTab, clump: Str, direction: Str) {
-  tab.click("Clump of {clump}")
-  tab.click(direction)
-  go_on(tab)
 }
 
 fn hint(tab: BrowserTab) -> Text {

@@ -1,6 +1,6 @@
 // What a player can see at one time on a phone, which is held upright or on its side.
-import test_tabs { BoundingBox, BrowserTab, css, open_blank_tab, wait }
-import ./playing { status }
+import test_tabs { BoundingBox, BrowserTab, css, open_blank_tab }
+import ./playing { go_on, open_game, status }
 
 with test_tabs
 
@@ -27,17 +27,26 @@ fn Phone.shows(self, box: BoundingBox) -> Bool {
   0.0 <= box.x <= F64(@width) - box.width and -0.5 <= box.y <= F64(@height) + 0.5 - box.height
 }
 
-// Scrolls until the buttons are at the foot of the screen, and looks for the rest from there.
+// Scrolls down until the buttons are on the screen, and looks for the rest from there.
 fn expect_all_in_view(tab: BrowserTab, phone: Phone) {
   tools = tab.bounding_box(css(".tools"))
-  tab.scroll_by(css(".tools"), 0.0, tools.y + tools.height - F64(phone.height))
-  wait(400ms)
+  below = tools.y + tools.height - F64(phone.height)
+  if below > 0.5 { tab.scroll_by(css(".tools"), 0.0, below) }
   for part in ["#chart", ".promises li", ".controls [role=status]", ".controls button"] {
     boxes = tab.bounding_boxes(css(part))
     expect not boxes.is_empty() and boxes.all(box => phone.shows(box))
   }
 
   expect tab.bounding_box(css("#chart")).width >= phone.chart
+  expect not tab.overflows_horizontally(css("html"))
+  expect not tab.overflows_horizontally(css(".controls .primary"))
+
+  // No two of them overlap, and each button is as large as it is on a desktop.
+  boxes = tab.bounding_boxes(css("#chart, .promises, .controls :is(p, button)"))
+  expect every index, box in boxes { not boxes[..index].any(other => box.overlaps(other)) }
+  expect tab.bounding_boxes(css(".tools button")).all(box => box.height >= 32.0)
+  expect tab.bounding_boxes(css(".controls button:not(.tools *)"))
+    .all(box => min(box.width, box.height) >= 38.0)
 }
 
 test "a hint can be read along with the chart, the promises and the buttons" {
@@ -56,4 +65,69 @@ test "so can the longer sentence that tells of a split" {
   tab.click("Clump of 7 at Slow stop 17")
   expect status(tab).ends_with("Then the giant will split it into 4 and 3.")
   expect_all_in_view(tab, phone)
+}
+
+// Each of these splits a clump or sets one up, until there are eight.
+const crowding = [
+  ("7 at Slow stop 16", "Inward"),
+  ("7 at Steady stop 15", "Inward"),
+  ("5 at Steady stop 0", "Outward"),
+  ("4 at Swift stop 7", "Outward"),
+  ("7 at Brisk stop 3", "Outward"),
+  ("4 at Brisk stop 0", "Outward"),
+  ("4 at Brisk stop 0", "Outward"),
+]
+
+test "it all stays in view, and the buttons stay put within a month, as the dust is split up" {
+  set_time_limit(120s)
+  phone = each(Phone.all)
+  tab = open_on(phone, each(false, true), 29)
+  for (clump, direction) in crowding {
+    expect_all_in_view(tab, phone)
+    before = tab.bounding_box(css(".tools"))
+    for button in ["Hint", "Clump of {clump}", direction] {
+      if tab.attribute(button, "aria-pressed") != "true" { tab.click(button) }
+      expect_all_in_view(tab, phone)
+    }
+
+    expect tab.bounding_box(css(".tools")) == before
+    go_on(tab)
+  }
+
+  expect tab.count(css(".clump")) == 8
+  expect_all_in_view(tab, phone)
+}
+
+test "it all stays in view with one clump, through a fling, a win and a miss" {
+  set_time_limit(120s)
+  phone = each(Phone.all)
+  tab = open_on(phone, each(false, true), 6)
+  var said = List<Text>()
+  for _ in 0..5 {
+    // Turning a hint's aim off and on again says what its nudge will do.
+    tab.click("Hint")
+    for aim in tab.texts(css(".aims [aria-pressed=true]")) {
+      for _ in 0..2 { tab.click(aim) }
+    }
+
+    said.push(status(tab))
+    expect_all_in_view(tab, phone)
+    go_on(tab)
+  }
+
+  expect said.any(it => it.contains("the giant will fling it")) and tab.is_visible("Next sky")
+  expect_all_in_view(tab, phone)
+  tab.click("Start over")
+  for _ in 0..3 { go_on(tab) }
+  expect status(tab).starts_with("Mira was promised")
+  expect_all_in_view(tab, phone)
+}
+
+test "on a desktop, the calendar is still between the promises and the buttons" {
+  tab = open_game()
+  tab.resize(1280, 800)
+  boxes = [".briefing", ".calendar", ".controls"].map(part => tab.bounding_box(css(part)))
+  expect boxes.all(box => box.x == 824.0 and box.width == 432.0)
+  expect boxes[0].y < boxes[1].y < boxes[2].y
+  expect tab.bounding_box(css("#chart")).width.round() == 798.0
 }

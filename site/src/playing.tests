@@ -39,3 +39,15 @@ pub fn choose_sky(tab: BrowserTab, number: Int) {
   tab.click("Skies")
   tab.click(css("[aria-label^='Sky {number},']"))
 }
+
+// Makes the planned move, and comes back from any shower. It's for a tab with reduced motion.
+pub fn go_on(tab: BrowserTab) {
+  tab.click(css("#advance"))
+  if tab.is_visible("Back to the chart") { tab.click("Back to the chart") }
+}
+
+pub fn nudge(tab: BrowserTab, clump: Str, direction: Str) {
+  tab.click("Clump of {clump}")
+  tab.click(direction)
+  go_on(tab)
+}
