@@ -55,6 +55,11 @@ button { touch-action: manipulation; }
 
 #chart { width: calc(100% + 1.5rem); max-width: none; margin-inline: -0.75rem; aspect-ratio: 1; }
 
+/* On a phone, the promises, the chart and the controls have to fit on the screen together. */
+@media (max-width: 28rem) {
+  #chart { margin-block: -0.5rem; }
+}
+
 /* In a wide window, the chart is as large as will fit, with everything else in a column beside it. */
 @media (min-width: 50rem) and (orientation: landscape) {
   .observatory {
@@ -79,4 +84,16 @@ button { touch-action: manipulation; }
   .calendar { grid-area: calendar; }
   .controls { grid-area: controls; }
   #chart { grid-area: chart; align-self: center; position: sticky; inset-block: 0; width: 100%; margin: 0; }
+}
+
+/* On a phone that's on its side, the calendar is the one to go below the screen. */
+@media (min-width: 50rem) and (max-height: 34rem) {
+  .observatory {
+    grid-template-areas: "chart ." "chart header" "chart briefing" "chart controls" "chart calendar" "chart .";
+    row-gap: 0;
+  }
+
+  .briefing { gap: 0.25rem; }
+  .advice { font-size: 0.875rem; line-height: 1.2; }
+  .controls { margin-block: 0.25rem 0.5rem; }
 }

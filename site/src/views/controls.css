@@ -10,11 +10,8 @@
 /* This has room for its longest message, so that the buttons below it stay put. */
 [role="status"] { min-height: 2lh; font-size: 0.875rem; }
 
-@media (max-width: 28rem) {
-  [role="status"] { order: 1; }
-}
-
 .choices, .aims, .tools { display: flex; flex-wrap: wrap; gap: 0.35rem; }
+.clumps { display: contents; }
 .aims { margin-inline-start: auto; }
 .tools { justify-content: space-around; }
 
@@ -24,3 +21,29 @@
 .clump { width: 2.4rem; padding: 0; border-radius: 50%; font-weight: 700; }
 
 .primary { height: 2.9rem; font-size: 1rem; font-weight: 600; }
+
+/* A phone only has room for three rows of buttons. So when the clumps fill the first, the aims share
+   the second with the main button. */
+@media (max-width: 28rem), (max-height: 34rem) {
+  .controls { display: flex; flex-wrap: wrap; gap: 0.25rem; padding: 0.375rem 0.375rem 0.125rem; }
+  [role="status"], .tools { width: 100%; }
+  [role="status"] { padding-inline: 0.25rem; line-height: 1.3; }
+  .choices { display: contents; }
+  .clumps { display: flex; gap: 0.25rem; min-width: 0; }
+  .clump { flex: 0 1 auto; min-width: 0; }
+
+  .primary {
+    flex: 1 1 9.5rem;
+    gap: 0.25rem;
+    height: auto;
+    min-height: 2.9rem;
+    padding: 0 0.25rem;
+    font-size: 0.9375rem;
+    line-height: 1.15;
+    white-space: normal;
+  }
+}
+
+@media (max-width: 28rem) {
+  [role="status"] { min-height: 3lh; }
+}

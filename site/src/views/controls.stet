@@ -10,19 +10,21 @@ pub view Controls() {
   <section class="controls" aria-label="Your move">
     <p role="status">{situation()}</p>
     <div class="choices">
-      for index, clump in session.sky.dust key index {
-        <button
-          class="clump"
-          aria-label="Clump of {clump.grains} at {clump.place.track.title} stop {clump.place.stop}"
-          aria-pressed={session.selected == clump.place}
-          disabled={not @is_playing}
-          on.click={session.select(
-            if session.selected == clump.place { none } else { clump.place }
-          )}
-        >
-          "{clump.grains}"
-        </button>
-      }
+      <div class="clumps">
+        for index, clump in session.sky.dust key index {
+          <button
+            class="clump"
+            aria-label="Clump of {clump.grains} at {clump.place.track.title} stop {clump.place.stop}"
+            aria-pressed={session.selected == clump.place}
+            disabled={not @is_playing}
+            on.click={session.select(
+              if session.selected == clump.place { none } else { clump.place }
+            )}
+          >
+            "{clump.grains}"
+          </button>
+        }
+      </div>
       <div class="aims">
         <Aim direction={:inward}>"Inward"</Aim>
         <Aim direction={:outward}>"Outward"</Aim>

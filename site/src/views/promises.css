@@ -20,3 +20,7 @@ em { font-style: normal; font-weight: 600; color: var(--muted-foreground); }
 .kept :is(strong, span, em) { color: var(--background); }
 .missed strong { text-decoration: line-through; }
 .missed em { color: #ff8f85; }
+
+@media (max-width: 28rem), (max-height: 34rem) {
+  li { padding-block: 0.2rem; line-height: 1.2; }
+}
