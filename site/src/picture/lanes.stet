@@ -6,7 +6,7 @@ import ../rules/tracks { Place, Track }
 import ./bodies { earth_color, giant_color }
 import ./brush { Color, Pen, band, disc, ink, label, rgb, ring }
 import ./chart { center }
-import ./point { Point }
+import ./signs { Name }
 
 const line_color = rgb(176, 186, 255)
 
@@ -29,10 +29,12 @@ pub fn paint_dust_tracks(pen: Pen) {
     for stop in 0..track.length {
       disc(pen, chart.place_point(Place { track, stop }), 4.0, line_color.faded(0.7))
     }
-
-    foot = Point { x: center.x, y: center.y + chart.radius(track) - 16.0 }
-    label(pen, "{track.title.upper_ascii()} +{track.steps}", foot, 14.0, line_color.faded(0.8))
   }
+}
+
+pub fn paint_name(pen: Pen, name: Name) {
+  text = "{name.track.title.upper_ascii()} +{name.track.steps}"
+  label(pen, text, name.at(), 14.0, line_color.faded(0.8))
 }
 
 pub fn paint_earth_track(pen: Pen) {

@@ -9,6 +9,7 @@ import ./guides
 import ./lanes
 import ./marks { Marks }
 import ./motion { Motion }
+import ./signs { Signs }
 import ./targets
 
 // While there's a `motion`, the chart is still on its way from the turn before.
@@ -22,20 +23,22 @@ pub data Scene {
 }
 
 pub fn paint(pen: Pen, scene: Scene, seconds: F64) {
+  shown = Signs(scene)
   _ = brush.prepare(pen, chart.size)
   lanes.paint_dust_tracks(pen)
+  for name in shown.names { lanes.paint_name(pen, name) }
   lanes.paint_giant_track(pen, scene.motion?.sky.giant else scene.sky.giant)
   bodies.paint_sun(pen, seconds)
   lanes.paint_earth_track(pen)
-  targets.paint_nights(pen, scene.puzzle)
+  for tag in shown.tags { targets.paint_night(pen, tag) }
+  for target in shown.rings { targets.paint_ring(pen, target) }
   match scene.motion {
-    some(motion) => paint_in_motion(pen, scene, motion, seconds)
+    some(motion) => paint_in_motion(pen, motion, seconds)
     none => paint_at_rest(pen, scene, seconds)
   }
 }
 
-fn paint_in_motion(pen: Pen, scene: Scene, motion: Motion, seconds: F64) {
-  targets.paint_rings(pen, scene.puzzle, scene.turn - 1, motion.sky, months: motion.months())
+fn paint_in_motion(pen: Pen, motion: Motion, seconds: F64) {
   paint_planets(pen, motion.sky, motion.months())
   for clump in motion.clumps() {
     bodies.paint_wake(pen, clump.wake, if clump.is_flung { giant_color } else { dust_color })
@@ -46,7 +49,6 @@ fn paint_in_motion(pen: Pen, scene: Scene, motion: Motion, seconds: F64) {
 fn paint_at_rest(pen: Pen, scene: Scene, seconds: F64) {
   sky = scene.sky
   marks = Marks(sky, scene.selected, scene.nudge)
-  targets.paint_rings(pen, scene.puzzle, scene.turn, sky)
   guides.paint_courses(pen, marks)
   paint_planets(pen, sky, 0.0)
   if sky.shower() > 0 {
