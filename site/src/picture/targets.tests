@@ -1,0 +1,103 @@
+// These read the rings, the promised months and the tracks' names back from the page's own canvas.
+import math { pi, tau }
+import test_tabs { BrowserTab, wait }
+import ../friends { Friend }
+import ../looking { color_at, colors_at, stop_point }
+import ../playing { choose_sky, open_game }
+import ../rules/levels
+import ./bodies { dust_color, giant_color }
+import ./brush { Color }
+import ./chart
+import ./orrery { Scene }
+import ./point { Point }
+import ./signs { Name, Signs }
+
+with test_tabs
+
+// With this many pixels, the middle of a thin line has the line's own color.
+fn open_sharp_game() -> BrowserTab {
+  tab = open_game()
+  tab.resize(1280, 800, pixel_ratio: 2.0)
+  tab.set_reduced_motion(true)
+  tab
+}
+
+fn look_at_sky(tab: BrowserTab, number: Int) -> Signs {
+  choose_sky(tab, number)
+  wait(400ms)
+  puzzle = levels.numbered(number).puzzle
+  Signs(Scene { puzzle, turn: 0, sky: puzzle.start, selected: none, nudge: none, motion: none })
+}
+
+fn is_near(a: Color, b: Color) -> Bool {
+  (a.red - b.red).abs() + (a.green - b.green).abs() + (a.blue - b.blue).abs() < 60
+}
+
+// Which points of a grid over some text are in that color.
+fn lettering(tab: BrowserTab, middle: Point, color: Color) -> List<Bool> {
+  grid = List.filled_by(55, cell => Point { x: F64(cell % 11 - 5), y: F64(cell / 11 - 2) })
+  colors_at(tab, grid.map(cell => middle + cell * 2.5)).map(found => is_near(found, color))
+}
+
+// Fonts differ between machines, so text is known by its likeness to the same text elsewhere.
+fn are_alike(a: [Bool], b: [Bool]) -> Bool {
+  20 <= a.count(it => it) <= 45 and List.filled_by(a.size, i => i).count(i => a[i] != b[i]) <= 10
+}
+
+fn month_of(tab: BrowserTab, shown: Signs, friend: Friend) -> List<Bool> {
+  lettering(tab, shown.tags[Int(friend)].at, friend.color)
+}
+
+// Each twelfth of the way round has some of a dash in it.
+fn is_whole(tab: BrowserTab, target: Ring) -> Bool {
+  every part in 0..12 {
+    any step in 0..4 {
+      at = target.at.orbit(target.radius, tau * F64(4 * part + step) / 48.0)
+      is_near(color_at(tab, at), target.friend.color)
+    }
+  }
+}
+
+// There's lettering along it, and nothing of a ring.
+fn can_be_read(tab: BrowserTab, name: Name) -> Bool {
+  found = colors_at(tab, List.filled_by(70, step => {
+    name.at().orbit(F64(step - 35), name.angle + pi / 2.0)
+  }))
+
+  found.count(color => color.blue > 180 and color.blue > color.red + 40) >= 12
+    and not found.any(color => Friend.all.any(friend => is_near(color, friend.color)))
+}
+
+test "at the start of sky 12, July's label can be read, beside the 12" {
+  set_time_limit(120s)
+  tab = open_sharp_game()
+  july = month_of(tab, look_at_sky(tab, 1), :theo)
+  expect are_alike(month_of(tab, look_at_sky(tab, 12), :mira), july)
+  expect color_at(tab, stop_point(:brisk, 3) + Point { x: 0.0, y: 16.0 }) == dust_color
+  expect lettering(tab, stop_point(:brisk, 3), ink).count(it => it) >= 10
+}
+
+test "at the start of sky 12, all four tracks' names can be read" {
+  set_time_limit(120s)
+  tab = open_sharp_game()
+  names = look_at_sky(tab, 12).names
+  expect names.size == 4
+  for name in names { expect can_be_read(tab, name) }
+}
+
+test "at the start of sky 9, December's label can be read, and so can the orange numbers" {
+  set_time_limit(120s)
+  tab = open_sharp_game()
+  december = month_of(tab, look_at_sky(tab, 12), :juno)
+  expect are_alike(month_of(tab, look_at_sky(tab, 9), :juno), december)
+  for landing in [stop_point(:brisk, 11), stop_point(:swift, 8)] {
+    expect 4 <= lettering(tab, landing, giant_color).count(it => it) <= 20
+  }
+}
+
+test "at the start of sky 1, the whole pink ring can be seen" {
+  set_time_limit(120s)
+  tab = open_sharp_game()
+  pink = look_at_sky(tab, 1).rings[0]
+  expect pink.at == stop_point(:slow, 1) and pink.friend == :mira and is_whole(tab, pink)
+}
