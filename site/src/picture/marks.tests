@@ -5,19 +5,9 @@ import ../rules/levels
 import ../rules/solver { possible_nudges }
 import ../rules/tracks { Track }
 import ./bodies { clump_radius }
+import ./plans { Plan, Spot, crowd_at, plans_in }
 
-data Plan { sky: Sky, selected: Place?, nudge: Nudge? }
-
-fn Plan.marks(self) -> Marks { Marks(@sky, @selected, @nudge) }
-
-// All that a player can pick and aim.
-fn plans_in(now: Sky) -> List<Plan> {
-  [Plan { sky: now, selected: none, nudge: none }]
-    + now.dust.map(clump => Plan { sky: now, selected: clump.place, nudge: none })
-    + possible_nudges(now).map(nudge => Plan { sky: now, selected: nudge.from, nudge })
-}
-
-// The same, in each month of the level's best line.
+// Every plan in each month of the level's best line.
 fn plans_on(number: Int) -> List<Plan> {
   best_line(levels.numbered(number)).flat_map(game => plans_in(game.sky()))
 }
@@ -111,25 +101,13 @@ test "every number can be read, along each best line" {
   for plan in plans_on(each(1..=40)) { expect can_all_be_read(plan) }
 }
 
-// One of the three stops on a track that are nearest to some bearing.
-data Spot { track: Track, along: Int, grains: Int } where -1 <= along <= 1 and 1 <= grains <= 24
-
 test "every number can be read, however the dust is crowded together" (
   month: Month,
   planet: Giant,
   around: Place,
   spots: [Spot; 6],
 ) {
-  // No sky has more than this many grains, which are shared out until they run out.
-  var grains_left = 24, dust = List<Clump>()
-  for index, spot in spots {
-    grains = min(spot.grains, grains_left - (spots.size - 1 - index))
-    grains_left -= grains
-    stop = (around.alongside(spot.track).stop + spot.along).floor_mod(spot.track.length)
-    dust.push(clump_at(spot.track, stop, grains))
-  }
-
-  for plan in plans_in(Sky(month, planet, dust)) { expect can_all_be_read(plan) }
+  for plan in plans_in(Sky(month, planet, crowd_at(around, spots))) { expect can_all_be_read(plan) }
 }
 
 test "the landings are where the month really puts the flung dust, grain for grain" {

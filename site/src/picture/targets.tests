@@ -3,7 +3,9 @@ import math { pi, tau }
 import test_tabs { BrowserTab, wait }
 import ../friends { Friend }
 import ../looking { color_at, colors_at, stop_point }
-import ../playing { choose_sky, open_game }
+import ../playing { choose_sky, go_on, open_game }
+import ../rules/helpers { best_line }
+import ../rules/hint { hint_for }
 import ../rules/levels
 import ./bodies { dust_color, giant_color }
 import ./brush { Color }
@@ -100,4 +102,26 @@ test "at the start of sky 1, the whole pink ring can be seen" {
   tab = open_sharp_game()
   pink = look_at_sky(tab, 1).rings[0]
   expect pink.at == stop_point(:slow, 1) and pink.friend == :mira and is_whole(tab, pink)
+}
+
+test "all along a best line, with each move planned, every ring is whole and every month shows" {
+  set_time_limit(120s)
+  number = each(1, 9, 12)
+  (level, tab) = (levels.numbered(number), open_sharp_game())
+  choose_sky(tab, number)
+  for game in best_line(level) {
+    some(:play(nudge, _)) = hint_for(game, level.par) else panic("par can be matched")
+    tab.click("Hint")
+    wait(400ms)
+    (puzzle, turn, sky) = (level.puzzle, game.turn(), game.sky())
+    shown = Signs(Scene { puzzle, turn, sky, selected: nudge?.from, nudge, motion: none })
+    for target in shown.rings { expect is_whole(tab, target) }
+    for tag in shown.tags.filter(it => puzzle.nights[Int(it.friend)].turn > turn) {
+      across =
+        colors_at(tab, List.filled_by(15, step => tag.at + Point { x: F64(2 * step - 14), y: 2.0 }))
+      expect across.any(it => it == tag.friend.color) and across.any(it => is_near(it, ink))
+    }
+
+    go_on(tab)
+  }
 }
