@@ -35,6 +35,8 @@ In each month one clump may be nudged, then everything advances, then the giant 
 - Dust that's nudged or flung lands on the nearest stop of its new track, or of two that are equally near, the one ahead.
 - An orange number on the chart is the flung dust that will land on a stop, without any that drifts there. It's beside the stop while something else is on it.
 - A clump that's aimed at another is drawn beside it, on its new track.
+- Until its night comes, a promised month is written on its crossing, or on a tag beside it while something else is there. Dust that's on the move may pass over it.
+- Rings are all one size, and are drawn over everything else. A track's name slides along the track to keep clear of them and of the dust, and is left out for the moment that a moving ring goes by.
 - On a phone, the chart, the promises, the sentence about the move and its buttons fit on the screen together. The calendar is below them.
 - A sky has one saved game, so if two tabs play the same sky, the later move is the one that's kept. A nudge that's only planned isn't saved.
 
@@ -68,12 +70,13 @@ That the solver's moves win, and so a hint's, is checked on every call. So is th
 - That the solver and the making up of a sky finish, and pass those checks. Hints are followed to a win in par on the charted skies, after each single nudge off the best line, and after random games in which the model says how far to go back.
 - That dust arrives whole and on time just when it's in a ring, of all the dust on that ring's track.
 - The chart's layout. The crossings are where the drawn tracks cross. The clumps' numbers, the arrows and the landings are tested for every plan along the best lines of the first 40 skies, where no number is covered. Nor is one in random crowds of up to six clumps. A drag aims its clump at the track where it ends, from every stop.
+- That nothing covers a promised month, and no ring runs through a month, a number or a track's name, on those same best lines and in random crowds round a crossing. The canvas is read back for whole rings along three skies' best lines.
 - That a phone shows all that a move needs, at 375 by 667 and 844 by 390, with from one clump to eight.
 - That the page saves each change to a game, that the saved text reads back, and that one tab's saves leave the stars and other skies' games that another has saved.
 - The rest of the page, including that it passes the rules the right game and par. Tests in Chromium play it by mouse, touch and keys, and read back its words and the canvases' pixels, with the digits and arrowheads of one position. After each of their events, they check that the plan is legal, the hint is up to date, the chart is never left part way through a month, and a friend only sees a shower that keeps their promise.
 
 ## The code
 
-In site/src, rules/ has no vars or views, picture/ lays out the chart's marks and paints the canvases, session.stet holds the game that's being played, and views/ has the markup.
+In site/src, rules/ has no vars or views, picture/ lays out the chart's marks and signs, and paints the canvases, session.stet holds the game that's being played, and views/ has the markup.
 
 The page uses Stet's look, icons, dialogs and shortcuts. It leaves out extra/undo, since a game is its list of moves and going back only shortens that. It leaves out toasts, since a message here has to stay while you think, and tooltips, since a finger can't hover.

@@ -9,6 +9,10 @@ pub const dust_color = rgb(232, 240, 255)
 pub const earth_color = rgb(96, 176, 255)
 pub const giant_color = rgb(255, 146, 84)
 
+// The planets' own radii, as opposed to those of their tracks.
+pub const earth_size = 26.0
+pub const giant_size = 36.0
+
 // Turning by this much from each spark to the next spreads them evenly, like a sunflower's seeds.
 const golden_angle = 2.39996
 
@@ -20,7 +24,7 @@ pub fn paint_sun(pen: Pen, seconds: F64) {
 }
 
 pub fn paint_earth(pen: Pen, at: Point) {
-  radius = 26.0
+  radius = earth_size
   glow(pen, at, 58.0, earth_color.faded(0.7))
   disc(pen, at, radius, rgb(52, 132, 240))
   on_globe(pen, at, radius, () => {
@@ -35,7 +39,7 @@ pub fn paint_earth(pen: Pen, at: Point) {
 }
 
 pub fn paint_giant(pen: Pen, at: Point) {
-  radius = 36.0
+  radius = giant_size
   glow(pen, at, 56.0, giant_color)
   disc(pen, at, radius, rgb(240, 184, 128))
   on_globe(pen, at, radius, () => {

@@ -6,6 +6,9 @@ import ./chart
 import ./marks { Arrow, Marks, Numeral }
 import ./point { Point }
 
+pub const selection_radius = 26.0
+pub const arrow_radius = 18.0
+
 // Shows where Earth and each clump will go this month.
 pub fn paint_courses(pen: Pen, marks: Marks) {
   paint_course(pen, marks.earth_course, earth_color)
@@ -37,13 +40,13 @@ fn paint_landing(pen: Pen, landing: Numeral) {
 // Rings the selected clump's stop, more faintly once it's planned to leave.
 pub fn paint_selection(pen: Pen, from: Place, is_leaving: Bool) {
   color = white.faded(if is_leaving { 0.4 } else { 1.0 })
-  ring(pen, chart.place_point(from), 26.0, color, width: 3.0)
+  ring(pen, chart.place_point(from), selection_radius, color, width: 3.0)
 }
 
 pub fn paint_arrow(pen: Pen, arrow: Arrow) {
   (tail, tip) = (arrow.at.orbit(-9.0, arrow.heading), arrow.at.orbit(9.0, arrow.heading))
-  disc(pen, arrow.at, 18.0, rgb(96, 108, 232))
-  ring(pen, arrow.at, 18.0, white, width: 2.0)
+  disc(pen, arrow.at, arrow_radius, rgb(96, 108, 232))
+  ring(pen, arrow.at, arrow_radius, white, width: 2.0)
   line(pen, [tail, tip], white, width: 3.0)
   arrowhead(pen, tail, tip, white, width: 3.0)
 }

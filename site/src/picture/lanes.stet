@@ -1,11 +1,13 @@
 // The tracks, with their stops and names.
-import math { tau }
+import browser
+import math { pi, tau }
 import ../rules/earth { Month, crossing }
 import ../rules/giant { Giant }
 import ../rules/tracks { Place, Track }
 import ./bodies { earth_color, giant_color }
 import ./brush { Color, Pen, band, disc, ink, label, rgb, ring }
 import ./chart { center }
+import ./point { Point }
 import ./signs { Name }
 
 const line_color = rgb(176, 186, 255)
@@ -34,7 +36,11 @@ pub fn paint_dust_tracks(pen: Pen) {
 
 pub fn paint_name(pen: Pen, name: Name) {
   text = "{name.track.title.upper_ascii()} +{name.track.steps}"
-  label(pen, text, name.at(), 14.0, line_color.faded(0.8))
+  pen.save()
+  pen.translate(name.at().x, name.at().y)
+  pen.rotate(pi - name.angle)
+  label(pen, text, Point { x: 0.0, y: 0.0 }, 14.0, line_color.faded(0.8))
+  pen.restore()
 }
 
 pub fn paint_earth_track(pen: Pen) {

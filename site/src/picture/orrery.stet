@@ -9,7 +9,7 @@ import ./guides
 import ./lanes
 import ./marks { Marks }
 import ./motion { Motion }
-import ./signs { Signs }
+import ./signs { Signs, Tag }
 import ./targets
 
 // While there's a `motion`, the chart is still on its way from the turn before.
@@ -23,22 +23,26 @@ pub data Scene {
 }
 
 pub fn paint(pen: Pen, scene: Scene, seconds: F64) {
-  shown = Signs(scene)
+  marks = Marks(scene.sky, scene.selected, scene.nudge)
+  shown = Signs(scene, marks)
   _ = brush.prepare(pen, chart.size)
   lanes.paint_dust_tracks(pen)
-  for name in shown.names { lanes.paint_name(pen, name) }
   lanes.paint_giant_track(pen, scene.motion?.sky.giant else scene.sky.giant)
+  for name in shown.names { lanes.paint_name(pen, name) }
   bodies.paint_sun(pen, seconds)
   lanes.paint_earth_track(pen)
-  for tag in shown.tags { targets.paint_night(pen, tag) }
-  for target in shown.rings { targets.paint_ring(pen, target) }
+  targets.paint_nights(pen, scene.puzzle, shown)
   match scene.motion {
-    some(motion) => paint_in_motion(pen, motion, seconds)
-    none => paint_at_rest(pen, scene, seconds)
+    some(motion) => paint_in_motion(pen, motion, shown.tags, seconds)
+    none => paint_at_rest(pen, scene, marks, shown.tags, seconds)
   }
+
+  // These go last, so that nothing covers them.
+  targets.paint_rings(pen, shown.rings)
 }
 
-fn paint_in_motion(pen: Pen, motion: Motion, seconds: F64) {
+fn paint_in_motion(pen: Pen, motion: Motion, tags: [Tag], seconds: F64) {
+  for tag in tags { targets.paint_tag(pen, tag) }
   paint_planets(pen, motion.sky, motion.months())
   for clump in motion.clumps() {
     bodies.paint_wake(pen, clump.wake, if clump.is_flung { giant_color } else { dust_color })
@@ -46,9 +50,8 @@ fn paint_in_motion(pen: Pen, motion: Motion, seconds: F64) {
   }
 }
 
-fn paint_at_rest(pen: Pen, scene: Scene, seconds: F64) {
+fn paint_at_rest(pen: Pen, scene: Scene, marks: Marks, tags: [Tag], seconds: F64) {
   sky = scene.sky
-  marks = Marks(sky, scene.selected, scene.nudge)
   guides.paint_courses(pen, marks)
   paint_planets(pen, sky, 0.0)
   if sky.shower() > 0 {
@@ -56,6 +59,7 @@ fn paint_at_rest(pen: Pen, scene: Scene, seconds: F64) {
   }
 
   for clump in marks.clumps { bodies.paint_clump(pen, clump.at, clump.grains, seconds) }
+  for tag in tags { targets.paint_tag(pen, tag) }
   if scene.selected is some(place) { guides.paint_selection(pen, place, scene.nudge is not none) }
   for arrow in marks.arrows { guides.paint_arrow(pen, arrow) }
 }

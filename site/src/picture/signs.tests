@@ -3,9 +3,6 @@ import ../rules/giant { Giant }
 import ../rules/helpers { best_line }
 import ../rules/levels
 import ../rules/puzzle { Night }
-import ./bodies { clump_radius }
-import ./marks { Marks }
-import ./motion { Motion }
 import ./plans { Plan, Spot, crowd_at, plans_in }
 
 fn scene_of(puzzle: Puzzle, turn: Int, plan: Plan) -> Scene {
@@ -49,7 +46,7 @@ fn expect_readable_months(scene: Scene, shown: Signs, laid_out: Marks) {
     expect not is_covered(text, chart.earth_point(scene.sky.month), 26.0)
     expect not is_covered(text, chart.giant_point(scene.sky.giant), 36.0)
     expect not shown.tags.any(other => other != tag and is_covered(text, other.at, 24.0))
-    expect not shown.rings.any(it => is_crossed(text, it.at, it.radius))
+    expect not shown.rings.any(it => is_crossed(text, it.at, ring_radius))
     expect if scene.selected is some(place) { not is_crossed(text, chart.place_point(place), 26.0) }
 
     // Nor does it hide anything itself.
@@ -60,24 +57,22 @@ fn expect_readable_months(scene: Scene, shown: Signs, laid_out: Marks) {
 
 fn expect_clear_names(shown: Signs) {
   for name in shown.names {
-    expect not shown.rings.any(it => is_covered(name.text(), it.at, it.radius + 1.5))
+    expect not shown.rings.any(it => is_covered(name.text(), it.at, ring_radius + 1.5))
   }
 }
 
 fn expect_all_to_be_seen(scene: Scene) {
   laid_out = Marks(scene.sky, scene.selected, scene.nudge)
-  shown = Signs(scene)
+  shown = Signs(scene, laid_out)
   expect_readable_months(scene, shown, laid_out)
   expect shown.names.map(name => name.track) == Track.all
   expect_clear_names(shown)
 
   // A ring can only be seen whole if it's over everything, so it has to miss the numbers.
   for index, target in shown.rings {
-    expect not shown.rings[..index].any(
-      other => other.at == target.at and other.radius == target.radius
-    )
+    expect not shown.rings[..index].any(other => other.at == target.at)
     for number in laid_out.clumps + laid_out.landings {
-      expect (number.at.distance_to(target.at) - target.radius).abs() > 1.5 + 12.0
+      expect (number.at.distance_to(target.at) - ring_radius).abs() > 1.5 + 12.0
     }
   }
 }
@@ -117,7 +112,8 @@ test "while a month plays out, no ring runs through a name, and no dust rests on
       month = Motion(game.sky(), nudge)
       for step in 0..=8 {
         motion = Motion { ..month, seconds: month.duration() * F64(step) / 8.0 }
-        shown = Signs(Scene { ..scene_of(game.puzzle, game.turn() + 1, after), motion })
+        shown =
+          Signs(Scene { ..scene_of(game.puzzle, game.turn() + 1, after), motion }, after.marks())
         expect_clear_names(shown)
         if step is not 0 | 8 { continue }
         for index, night in game.puzzle.nights {

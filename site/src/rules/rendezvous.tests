@@ -22,3 +22,10 @@ test "there's a rendezvous whenever dust could drift to Earth without meeting th
     expect (sky.shower() == 9) == (rendezvous(Sky(month, planet, []), months) == at(track, stop))
   }
 }
+
+// The chart relies on this, since its rings are all one size.
+test "no two nights of a year have their rings on the same stop" {
+  now = Sky(each(Month.all), Giant { stop: each(0..30) }, [])
+  places = List.filled_by(11, turn => turn + 1).filter_map(turn => rendezvous(now, turn))
+  expect Set.of(places).size == places.size
+}

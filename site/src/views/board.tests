@@ -93,8 +93,8 @@ test "a second finger doesn't disturb a drag, and an interrupted drag plans noth
 }
 
 // A ring is dashed, so this looks along a short stretch of it.
-fn has_ring(tab: BrowserTab, at: Point, radius: F64, friend: Friend) -> Bool {
-  List.filled_by(8, step => at.orbit(radius, F64(step) * 0.07)).any(point => {
+fn has_ring(tab: BrowserTab, at: Point, friend: Friend) -> Bool {
+  List.filled_by(8, step => at.orbit(28.0, F64(step) * 0.07)).any(point => {
     found = color_at(tab, point)
     (found.red - friend.color.red).abs() < 30 and (found.green - friend.color.green).abs() < 30
   })
@@ -106,10 +106,10 @@ test "each night's crossing and its ring are in its friend's color" {
   below_label = Point { x: 0.0, y: 16.0 }
   expect color_at(tab, stop_point(:slow, 2) + below_label) == Friend.mira.color
   expect color_at(tab, stop_point(:brisk, 3) + below_label) == Friend.theo.color
-  expect has_ring(tab, stop_point(:slow, 1), 28.0, :mira)
-  expect has_ring(tab, stop_point(:brisk, 11), 31.0, :theo)
-  expect has_ring(tab, stop_point(:swift, 1), 34.0, :juno)
-  expect not has_ring(tab, stop_point(:slow, 0), 28.0, :mira)
+  expect has_ring(tab, stop_point(:slow, 1), :mira)
+  expect has_ring(tab, stop_point(:brisk, 11), :theo)
+  expect has_ring(tab, stop_point(:swift, 1), :juno)
+  expect not has_ring(tab, stop_point(:slow, 0), :mira)
 }
 
 test "undoing a month while it plays out puts the dust straight back" {
@@ -213,7 +213,7 @@ test "the second sky's green ring comes alongside the clump of 5, as its advice 
   tab = open_game()
   choose_sky(tab, 2)
   for _ in 0..2 { advance(tab) }
-  expect has_ring(tab, stop_point(:brisk, 7), 31.0, :theo)
+  expect has_ring(tab, stop_point(:brisk, 7), :theo)
   click_at(tab, stop_point(:swift, 5))
   click_at(tab, stop_point(:brisk, 7))
   expect showers(tab) == "– – – 2 5 – 3"
