@@ -78,13 +78,14 @@ const crowding = [
   ("4 at Brisk stop 0", "Outward"),
 ]
 
-test "it all stays in view, and the buttons stay put within a month, as the dust is split up" {
+test "it all stays in view, and the buttons stay put, as the dust is split up" {
   set_time_limit(120s)
   phone = each(Phone.all)
   tab = open_on(phone, each(false, true), 29)
+  expect_all_in_view(tab, phone)
+  before = tab.bounding_box(css(".tools"))
   for (clump, direction) in crowding {
     expect_all_in_view(tab, phone)
-    before = tab.bounding_box(css(".tools"))
     for button in ["Hint", "Clump of {clump}", direction] {
       if tab.attribute(button, "aria-pressed") != "true" { tab.click(button) }
       expect_all_in_view(tab, phone)
@@ -130,4 +131,18 @@ test "on a desktop, the calendar is still between the promises and the buttons" 
   expect boxes.all(box => box.x == 824.0 and box.width == 432.0)
   expect boxes[0].y < boxes[1].y < boxes[2].y
   expect tab.bounding_box(css("#chart")).width.round() == 798.0
+}
+
+test "Start over doesn't move under a finger as the number of clumps changes" {
+  set_time_limit(120s)
+  tab = open_on(each(Phone.all), true, 5)
+  var counts = Set<Int>(), heights = Set<Int>()
+  for _ in 0..6 {
+    counts.add(tab.count(css(".clump")))
+    heights.add(tab.bounding_box(css(".controls")).height.to_int_clamped(0))
+    tab.click("Hint")
+    go_on(tab)
+  }
+
+  expect counts.size > 1 and heights.size == 1
 }

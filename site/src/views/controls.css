@@ -23,7 +23,7 @@
 .primary { height: 2.9rem; font-size: 1rem; font-weight: 600; }
 
 /* A phone only has room for three rows of buttons. So when the clumps fill the first, the aims share
-   the second with the main button. */
+   the second with the main button, whose least width leaves room for just them. */
 @media (max-width: 28rem), (max-height: 34rem) {
   .controls { display: flex; flex-wrap: wrap; gap: 0.25rem; padding: 0.375rem 0.375rem 0.125rem; }
   [role="status"], .tools { width: 100%; }
@@ -33,7 +33,7 @@
   .clump { flex: 0 1 auto; min-width: 0; }
 
   .primary {
-    flex: 1 1 9.5rem;
+    flex: 1 1 calc(100% - 12rem);
     gap: 0.25rem;
     height: auto;
     min-height: 2.9rem;
