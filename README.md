@@ -2,7 +2,7 @@
 
 You've promised three friends a meteor shower, each on a particular night. Nudge clumps of comet dust between four tracks round the sun, so that Earth runs through enough of it on all three. Each promise that you keep plays out in the night sky. There are twelve charted puzzles, called skies, and then as many made-up ones as you like.
 
-Drag a clump to a touching track, see what the calendar forecasts, and go on to the next month. Dust in a dashed ring is on course for the night of that color. The fewest nudges that can win is the sky's par, which earns three stars. Undo and hints are free, hints aim for par, and the **?** button has the rules and the keys. The browser remembers your stars, which sky you're on, and your moves on each sky until you win it.
+Drag a clump to a touching track, see what the calendar forecasts, and go on to the next month. Or look ahead, and plan every month's nudge before you play any. Dust in a dashed ring is on course for the night of that color. The fewest nudges that can win is the sky's par, which earns three stars. Undo and hints are free, hints aim for par, and the **?** button has the rules and the keys. The browser remembers your stars, which sky you're on, and your moves and plan on each sky until you win it.
 
     stet run --watch    # serves it at http://127.0.0.1:8080
     stet test           # needs Node 22.15 or later, and Chromium
@@ -27,7 +27,6 @@ In each month one clump may be nudged, then everything advances, then the giant 
 - A month may go by without a nudge, and that costs nothing.
 - Each night asks for at least some number of grains. Missing one stops the game until you go back.
 - A hint counts the nudges already made. If par can't be matched, it plans no move, even where a dearer win is left, and names the latest month from which par can be. The player may still play on.
-- Going back drops the later moves at once, and there's no redo.
 - A shower doesn't use up its dust, and dust that flies over a crossing without stopping makes none.
 - The giant circles the other way, and reaches only the two outer tracks. It passes dust that it meets during the month, or starts beside. Those stops are shaded orange.
 - It flings a clump two tracks inward. One of 4 grains or more splits in half, between the two inner tracks.
@@ -37,8 +36,33 @@ In each month one clump may be nudged, then everything advances, then the giant 
 - A clump that's aimed at another is drawn beside it, on its new track.
 - Until its night comes, a promised month is written on its crossing, or on a tag beside it while something else is there. Dust that's on the move may pass over it.
 - Rings are all one size, and are drawn over everything else. A track's name slides along the track to keep clear of them and of the dust, and is left out for the moment that a moving ring goes by.
-- On a phone, the chart, the promises, the sentence about the move and its buttons fit on the screen together. The calendar is below them.
-- A sky has one saved game, so if two tabs play the same sky, the later move is the one that's kept. A nudge that's only planned isn't saved.
+- On a phone, the chart, the promises, the sentence about the move, the month that's shown and the buttons fit on the screen together. The calendar is below them.
+- A sky has one saved game, so if two tabs play the same sky, the later move is the one that's kept.
+
+### Looking ahead and planning
+
+- Any month from this one to the last night's can be shown, as the plan would leave it, even past a night that would be missed. For a later month, the main button and its key return to this one. After a miss or a win, there's no looking ahead.
+- Each month but the last night's holds one planned nudge, which is a stop and a direction. It's shown picked and aimed, and picking another clump, or none, clears it.
+- A planned nudge moves whatever clump is then on its stop. If there's none, it's idle: the month is a wait, and the nudge isn't counted. It's kept until its month is played, and works again if dust returns.
+- The calendar, the promises, the score and the sentence about the next night forecast the whole plan. In the calendar, a nudge that's made is a dot, a planned one is its direction, and an idle one is struck through.
+- Months are played one at a time, each with its planned nudge. Only nudges that are made count for stars.
+- Going back turns the nudges that it takes back into planned ones, and keeps the rest of the plan. Start over clears the plan.
+- A hint is about the month shown, as if the plan had been played up to it, and is off where the plan has won. One to nudge or wait replaces that month's planned nudge, and "Just wait" clears the later ones too. One to go back changes nothing.
+- The plan is saved with the sky's moves until it's won, and a sky opens on its present month.
+
+These must always hold:
+
+- Playing a plan brings exactly the skies and showers that looking ahead showed, up to the first missed night, and costs exactly the nudges that it counted as planned.
+- Looking and planning never change a month that's been played, the nudges made, or any stars.
+- From any point, whatever is planned, following the hints wins in exactly par.
+
+The ticket for planning left these open:
+
+- A tab doesn't save its plan over other moves that another tab has since saved for that sky, as that would change months that were played. Its own next move saves both.
+- After a miss, the plan stays in the calendar and the score, but no clump is shown picked, and nothing changes the plan until you go back.
+- Pressing empty space on the chart picks none, so it clears an idle nudge too.
+- The sentence counts the months to a night from the month shown. From that night on, it says which month to plan before.
+- Looking ahead while a month plays out cuts that short. If the month kept a promise, its shower is still shown.
 
 ## What's proved
 
