@@ -9,6 +9,7 @@ pub type Game { pub readonly puzzle: Puzzle, pub readonly moves: List<Nudge?> }
   claim every turn, move in @moves {
     if move is some(nudge) { replayed(@puzzle.start, @moves, turn).allows(nudge) }
   }
+  claim @moves.size <= @puzzle.last_turn()
 
 pub type Outcome = playing | won | missed(night: Int)
 
@@ -105,6 +106,16 @@ pub fn Game.play(edit self, move: Nudge?) -> Bool {
   if move is some(nudge) and not @sky().allows(nudge) { return false }
   @moves.push(move)
   true
+}
+
+// Goes on a month in a forecast, which a missed night doesn't stop. A nudge that can't be made
+// leaves the month a wait.
+pub fn Game.imagine(edit self, planned: Nudge?) {
+  require @turn() < @puzzle.last_turn()
+  claim @moves == old @moves + [(old self).sky().move_for(planned)]
+  claim identical(@puzzle, old @puzzle)
+
+  @moves.push(@sky().move_for(planned))
 }
 
 // Takes back every move that was made from `turn` on.

@@ -2,6 +2,7 @@ import ./dust { Clump, Grains }
 import ./game { Game }
 import ./giant { Giant }
 import ./levels { Level }
+import ./plan { Plan }
 import ./puzzle { Night, Puzzle }
 import ./sky { Nudge, Sky }
 import ./solver { solve }
@@ -29,6 +30,17 @@ pub fn summer_puzzle() -> Puzzle {
 }
 
 pub const summer_nudge = Nudge { from: at(:steady, 15), direction: :inward }
+
+// A win in par on sky 12, which starts in February. None of it has been played.
+pub fn storm_plan() -> Plan {
+  var storm = Plan(Game(levels.numbered(12).puzzle))
+  storm.set(2, Nudge { from: at(:brisk, 7), direction: :inward })
+  storm.set(4, Nudge { from: at(:swift, 1), direction: :outward })
+  storm.set(5, Nudge { from: at(:brisk, 3), direction: :outward })
+  storm.set(8, Nudge { from: at(:brisk, 8), direction: :outward })
+  storm.set(9, Nudge { from: at(:steady, 13), direction: :inward })
+  storm
+}
 
 // The game as it stands before each move of a win in par.
 pub fn best_line(level: Level) -> List<Game> {

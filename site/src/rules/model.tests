@@ -6,6 +6,7 @@ import ./giant { Giant }
 import ./helpers { at, clump_at }
 import ./hint { hint_for }
 import ./levels
+import ./plan { Plan }
 import ./puzzle { Puzzle }
 import ./sky { Nudge, Sky }
 import ./tracks { Direction, Track }
@@ -205,4 +206,81 @@ test "a hint goes back just as far as trying every move in the model says, and t
 
   while hint_for(game, level.par) is some(:play(move, _)) { expect game.play(move) }
   expect game.outcome() == :won and game.nudge_count() == level.par
+}
+
+// The months that have been played, and apart from those, the bump that's planned for each turn.
+data Diary { goal: Puzzle, made: List<Bump?> = [], planned: Map<Int, Bump> = Map() }
+
+// Each month's sky up to the last night's, with the bump that works in it.
+fn Diary.months(self) -> List<(Model, Bump?)> {
+  var model = model_of(@goal.start), months = List<(Model, Bump?)>()
+  for turn in 0..=@goal.nights[2].turn {
+    wanted: Bump? = if turn < @made.size { @made[turn] } else { @planned.get(turn) }
+    bump = model.bumps().first_where(it => wanted == it)
+    months.push((model, bump))
+    model = model.next(bump)
+  }
+
+  months
+}
+
+fn Diary.is_over(self) -> Bool {
+  @made.size == @goal.nights[2].turn or @goal.nights.any(night => {
+    night.turn <= @made.size and @months()[night.turn].0.shower() < night.grains
+  })
+}
+
+type Planning = aim(month: u8, choice: u8) | clear(month: u8) | play | go_back(month: u8)
+
+fn Diary.take_step(edit self, edit plan: Plan, step: Planning) {
+  (now, months) = (@made.size, @months())
+  months_left = months.size - 1 - now
+  match step {
+    :aim(month, choice) => if months_left > 0 {
+      turn = now + Int(month) % months_left
+      bumps = months[turn].0.bumps()
+      bump = bumps[Int(choice) % bumps.size]
+      @planned[turn] = bump
+      plan.set(turn, nudge_of(bump))
+    }
+    :clear(month) => if months_left > 0 {
+      turn = now + Int(month) % months_left
+      _ = @planned.swap_remove(turn)
+      plan.set(turn, none)
+    }
+    :play => {
+      expect plan.play() != @is_over()
+      if @is_over() { return }
+      @made.push(months[now].1)
+      _ = @planned.swap_remove(now)
+    }
+    :go_back(month) => {
+      turn = Int(month) % (now + 1)
+      for undone in turn..now {
+        if @made[undone] is some(bump) { @planned[undone] = bump }
+      }
+
+      @made.truncate(turn)
+      plan.rewind(turn)
+    }
+  }
+}
+
+test "a plan has the model's nudges, skies and score, however it's changed, played and undone" (
+  number: u8,
+  script: List<Planning>,
+) {
+  set_time_limit(120s)
+  goal = levels.charted[Int(number) % levels.charted.size].puzzle
+  var plan = Plan(Game(goal)), diary = Diary { goal }
+  for step in script {
+    diary.take_step(edit plan, step)
+    (months, forecast) = (diary.months(), plan.forecast())
+    expect plan.game.moves == diary.made.map(bump => bump.map(nudge_of))
+    expect plan.planned_count() == months[diary.made.size..].count(it => it.1 is not none)
+    for turn, (model, _) in months {
+      expect model_of(forecast.sky_on(turn)) == model
+      expect plan.nudge_on(turn) == diary.planned.get(turn).map(nudge_of)
+    }
+  }
 }

@@ -45,6 +45,13 @@ pub fn Sky.allows(self, nudge: Nudge) -> Bool {
   @clump_at(nudge.from) is not none and nudge.from.nudged(nudge.direction) is not none
 }
 
+// What a planned nudge comes to. With no dust on its stop, it's idle, and the month is a wait.
+pub fn Sky.move_for(self, planned: Nudge?) -> Nudge? {
+  claim if planned is some(nudge) and @allows(nudge) { result == planned } else { result is none }
+
+  if @allows(try planned) { planned } else { none }
+}
+
 pub spec fn Sky.grains_at_earth(self) -> Int {
   if crossing(@month) is some(met) { grains_at(@dust, met.place) } else { 0 }
 }

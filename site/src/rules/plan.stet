@@ -1,0 +1,80 @@
+// A game, and the nudges that are planned for the months that it has still to play.
+import ./game { Game, replayed }
+import ./sky { Nudge }
+
+// `nudges` has a place for each month before the last night's. It begins with the moves that have
+// been made, so going back is all that it takes to turn those into planned ones.
+pub type Plan { pub readonly game: Game, pub readonly nudges: List<Nudge?> }
+  claim @nudges.size == @game.puzzle.last_turn() and @game.moves.is_prefix_of(@nudges)
+
+pub fn Plan.new(take game: Game) -> Plan {
+  claim result.game == game
+  claim every nudge in result.nudges[game.turn()..] { nudge is none }
+
+  waits: List<Nudge?> = List.filled(game.puzzle.last_turn() - game.turn(), none)
+  Plan { nudges: game.moves + waits, game }
+}
+
+// The nudge that's planned for a month, even if it's idle.
+pub fn Plan.nudge_on(self, turn: Size) -> Nudge? {
+  if turn < @game.turn() { none } else { try @nudges.get(turn) }
+}
+
+// Each month has its nudge if that month's sky allows it, and is otherwise a wait.
+spec fn Plan.is_followed_by(self, game: Game) -> Bool {
+  game.puzzle == @game.puzzle and every turn, move in game.moves {
+    move == replayed(game.puzzle.start, game.moves, turn).move_for(@nudges[turn])
+  }
+}
+
+// The game as the plan would leave it on the last night, even if it would miss an earlier one.
+pub fn Plan.forecast(self) -> Game {
+  claim @is_followed_by(result) and result.turn() == @nudges.size
+  claim @game.moves.is_prefix_of(result.moves)
+
+  var game = @game
+  for turn in @game.turn()..@nudges.size { game.imagine(@nudges[turn]) }
+  game
+}
+
+// This leaves out the idle ones.
+pub fn Plan.planned_count(self) -> Int { @forecast().nudge_count() - @game.nudge_count() }
+
+// Replaces the nudge that's planned for one month.
+pub fn Plan.set(edit self, turn: Size, nudge: Nudge?) {
+  require @game.turn() <= turn < @nudges.size
+  claim identical(@game, old @game)
+  claim every month, planned in @nudges {
+    planned == (if month == turn { nudge } else { (old @nudges)[month] })
+  }
+
+  @nudges[turn] = nudge
+}
+
+// Plays this month with its planned nudge, or drops that if it's idle. Returns false, and changes
+// nothing, if the game is over.
+pub fn Plan.play(edit self) -> Bool {
+  claim result == ((old @game).outcome() == :playing)
+  claim if not result { self == old self }
+  claim if result { @game.turn() == (old @game).turn() + 1 }
+  claim @nudges[@game.turn()..] == (old @nudges)[@game.turn()..]
+
+  // The forecast begins with the game, so each month turns out as it was foreseen.
+  claim @forecast() == (old self).forecast()
+  claim @game.nudge_count() + @planned_count()
+    == (old @game).nudge_count() + (old self).planned_count()
+
+  turn = @game.turn()
+  move = @game.sky().move_for(@nudge_on(turn))
+  if not @game.play(move) { return false }
+  @nudges[turn] = move
+  true
+}
+
+// Takes back every move that was made from `turn` on, and leaves its nudge planned.
+pub fn Plan.rewind(edit self, turn: Size) {
+  claim @game.moves == (old @game.moves)[..min(turn, old @game.moves.size)]
+  claim @nudges == old @nudges and @forecast() == (old self).forecast()
+
+  @game.rewind(turn)
+}
