@@ -44,9 +44,21 @@ view Briefing() {
   <section class="briefing">
     <div class="heading">
       <h2>"{session.level_number}. {session.level.title}"</h2>
-      <p class="score">"{nudges_text(session.game.nudge_count())} · par {session.level.par}"</p>
+      <Score/>
     </div>
     <p class="advice">{session.level.advice}</p>
     <Promises/>
   </section>
+}
+
+view Score() {
+  live planned = session.plan.planned_count()
+
+  <p class="score">
+    "{nudges_text(session.game.nudge_count())} "
+    <span>
+      if @planned > 0 { "+ {@planned} planned " }
+      "· par {session.level.par}"
+    </span>
+  </p>
 }

@@ -24,7 +24,7 @@ test "a planned nudge changes the forecast, and costs nothing until it's made" {
   plan_first_nudge(tab)
   expect status(tab) == "The clump of 3 will move to the Slow track, and go 1 stop."
   expect showers(tab) == "– 3 – 5 8" and standings(tab)[0] == "On course"
-  expect score(tab) == "0 nudges · par 1" and tab.is_visible("Nudge, and go on to May")
+  expect score(tab) == "0 nudges + 1 planned · par 1" and tab.is_visible("Nudge, and go on to May")
   tab.click("Outward")
   expect showers(tab) == "– – – 5 8" and tab.is_visible("Wait until May")
 }
@@ -61,7 +61,9 @@ test "going back in the calendar returns the nudges made since" {
   advance(tab)
   expect score(tab) == "1 nudge · par 1" and tab.is_visible(role(:img, "A nudge in April"))
   tab.click("Go back to April")
-  expect score(tab) == "0 nudges · par 1" and not tab.is_visible(role(:img, "A nudge in April"))
+  expect score(tab) == "0 nudges + 1 planned · par 1"
+  expect not tab.is_visible(role(:img, "A nudge in April"))
+  expect tab.is_visible(role(:img, "A planned nudge inward in April"))
 }
 
 test "a hint plans its nudge, and goes once the plan changes" {

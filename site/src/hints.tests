@@ -1,20 +1,8 @@
 // What the Hint button says and plans, once nudges have been spent.
 import test_tabs { BrowserTab, css }
-import ./playing { choose_sky, go_on, nudge, open_game, score, status, this_month }
+import ./playing { go_on, hint, nudge, open_game, open_sky, score, status, this_month }
 
 with test_tabs
-
-fn open_sky(number: Int) -> BrowserTab {
-  tab = open_game()
-  tab.set_reduced_motion(true)
-  choose_sky(tab, number)
-  tab
-}
-
-fn hint(tab: BrowserTab) -> Text {
-  tab.click("Hint")
-  status(tab)
-}
 
 fn expect_stars(tab: BrowserTab, sky: Str, stars: Int) {
   tab.press("escape")

@@ -51,3 +51,21 @@ pub fn nudge(tab: BrowserTab, clump: Str, direction: Str) {
   tab.click(direction)
   go_on(tab)
 }
+
+pub fn open_sky(number: Int) -> BrowserTab {
+  tab = open_game()
+  tab.set_reduced_motion(true)
+  choose_sky(tab, number)
+  tab
+}
+
+pub fn hint(tab: BrowserTab) -> Text {
+  tab.click("Hint")
+  status(tab)
+}
+
+// The directions of the planned nudges in the calendar, from first to last.
+pub fn planned(tab: BrowserTab) -> Text { tab.texts(css(".planned")).join(" ") }
+
+// The clump and the aim that are pressed.
+pub fn picked(tab: BrowserTab) -> Text { tab.texts(css(".choices [aria-pressed=true]")).join(" ") }

@@ -1,4 +1,4 @@
-// The game that's being played, and the move that's being planned.
+// The game that's being played, and the nudges that are planned for it.
 import storage
 import ./frames { prefers_stillness }
 import ./friends { Friend }
@@ -6,6 +6,7 @@ import ./picture/motion { Motion }
 import ./rules/game { Game }
 import ./rules/hint { Hint, hint_for }
 import ./rules/levels { LevelNumber }
+import ./rules/plan { Plan }
 import ./rules/progress { Progress, stars_for }
 import ./rules/sky { Nudge }
 import ./rules/tracks { Direction, Place }
@@ -20,11 +21,21 @@ live saved_games = storage.slot("games", Unfinished {})
 // Another tab may open another level, so the saved one is only read when the page loads.
 pub var level_number: LevelNumber = @progress.level
 pub live level = levels.numbered(@level_number)
-pub var game = @saved_games.value.resume(@level_number, @level.puzzle)
+pub var plan = @saved_games.value.resume(@level_number, @level.puzzle)
+pub live game = @plan.game
+pub live sky = @game.sky()
+pub live outcome = @game.outcome()
+pub live stars = stars_for(@game.nudge_count(), @level.par)
 
-// A nudge is only a plan until the month advances, so it can be tried against the forecast.
-pub var selected: Place? = none
-pub var nudge: Nudge? = none
+// The game as it would be after the whole plan.
+pub live forecast = @plan.forecast()
+
+pub live can_plan = @outcome == :playing
+
+// This month's planned nudge, unless it's idle. Its clump is always the selected one.
+pub live nudge: Nudge? = if @can_plan { @forecast.moves[@game.turn()] } else { none }
+pub live is_idle = @can_plan and @nudge is none and @plan.nudge_on(@game.turn()) is not none
+pub var selected: Place? = @nudge?.from
 
 // A hint is shown until the plan changes.
 pub var hint: Hint? = none
@@ -36,18 +47,11 @@ pub var motion: Motion? = none
 pub var guest: Friend? = none
 pub live watching: Friend? = if @motion is none { @guest } else { none }
 
-pub live sky = @game.sky()
-pub live outcome = @game.outcome()
-pub live stars = stars_for(@game.nudge_count(), @level.par)
-
-// The game as it would be after the planned move.
-pub live forecast = with_move(@game, @nudge)
-
 // The page's tests check these after every event.
 tested claim @game.puzzle == @level.puzzle
 
 tested claim if @selected is some(place) {
-  @outcome == :playing and @sky.clump_at(place) is not none
+  @can_plan and @sky.clump_at(place) is not none
 }
 
 tested claim if @nudge is some(planned) { @selected == planned.from and @sky.allows(planned) }
@@ -65,20 +69,23 @@ tested claim if @guest is some(friend) {
 // The chart and the night sky both wait for the motion, so it's never left with nothing to end it.
 tested claim if @motion is not none { play_out.running }
 
-fn with_move(take trial: Game, move: Nudge?) -> Game {
-  _ = trial.play(move)
-  trial
-}
-
 pub fn select(place: Place?) {
-  @selected = if @outcome == :playing { place } else { none }
-  aim(none)
+  @selected = if @can_plan { place } else { none }
+  plan_month(none)
 }
 
 // Plans a nudge for the selected clump, or with none, plans to leave it alone.
 pub fn aim(direction: Direction?) {
   @hint = none
-  @nudge = if direction is some(side) { nudge_toward(side) } else { none }
+  if @selected is none { return }
+  plan_month(if direction is some(side) { nudge_toward(side) } else { none })
+}
+
+fn plan_month(move: Nudge?) {
+  @hint = none
+  if not @can_plan or @plan.nudge_on(@game.turn()) == move { return }
+  @plan.set(@game.turn(), move)
+  save_plan()
 }
 
 pub fn toggle_aim(direction: Direction) {
@@ -101,8 +108,8 @@ pub fn ask_for_hint() {
 
 pub fn advance() {
   month = Motion(@sky, @nudge)
-  if @guest is not none or not @game.play(@nudge) { return }
-  select(none)
+  if @guest is not none or not @plan.play() { return }
+  show_month()
   if @outcome is not :missed(_) {
     @guest = @game.puzzle.night_on(@game.turn()).map(index => Friend.all[index])
   }
@@ -118,8 +125,13 @@ fn save_win() {
 }
 
 fn save_game() {
-  (number, current) = (@level_number, @game)
+  (number, current) = (@level_number, @plan)
   @saved_games.change(it => it.keep(number, current))
+}
+
+fn save_plan() {
+  (number, current) = (@level_number, @plan)
+  @saved_games.change(it => it.keep_plan(number, current))
 }
 
 pub fn stop_watching() { @guest = none }
@@ -141,16 +153,21 @@ fn animate(month: Motion) {
   }
 }
 
+fn show_month() {
+  @selected = @nudge?.from
+  @hint = none
+}
+
 // Drops whatever belonged to the month that the game has just left.
 fn settle() {
   play_out.stop()
   @motion = none
   @guest = none
-  select(none)
+  show_month()
 }
 
 pub fn rewind(turn: Size) {
-  @game.rewind(turn)
+  @plan.rewind(turn)
   settle()
   save_game()
 }
@@ -159,9 +176,15 @@ pub fn undo() {
   if @game.turn() > 0 { rewind(@game.turn() - 1) }
 }
 
+pub fn start_over() {
+  @plan = Plan(Game(@level.puzzle))
+  settle()
+  save_game()
+}
+
 pub fn open_level(number: LevelNumber) {
   @level_number = number
-  @game = @saved_games.value.resume(number, @level.puzzle)
+  @plan = @saved_games.value.resume(number, @level.puzzle)
   settle()
   @saved.change(it => it.level = number)
 }

@@ -11,7 +11,6 @@ import ../rules/levels
 import ../rules/sky { Nudge }
 import ./bodies { dust_color, giant_color }
 import ./brush { Color }
-import ./chart
 import ./marks { Marks }
 import ./orrery { Scene }
 import ./point { Point }

@@ -35,7 +35,7 @@ pub view Board() {
     id="chart"
     role="img"
     aria-label="A chart of the solar system in {session.sky.month.title}"
-    class.pressable={@is_over_handle and session.outcome == :playing}
+    class.pressable={@is_over_handle and session.can_plan}
     on.mount={await paint_each_frame(element, (pen, seconds) => paint(pen, seconds))}
     on.pointerdown={press(event)}
     on.pointermove={follow(event)}

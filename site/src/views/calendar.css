@@ -13,6 +13,7 @@ ol { display: grid; grid-template-columns: repeat(6, 1fr); gap: 0.35rem; padding
 li {
   position: relative;
   display: grid;
+  grid-template-rows: auto 1.4rem 1rem;
   margin: 0;
   border-radius: 7px;
   background: var(--card);
@@ -30,12 +31,13 @@ li:has(button) .month { opacity: 0.65; }
   align-items: center;
   justify-content: center;
   gap: 0.2rem;
-  height: 2rem;
   color: var(--friend, var(--muted-foreground));
   font-weight: 600;
 }
 
-.nudged { position: absolute; right: 5px; bottom: 5px; padding: 3px; border-radius: 50%; background: white; }
+.nudged { place-self: center; padding: 3px; border-radius: 50%; background: white; }
+.planned { color: var(--primary); font-size: 0.72rem; font-style: italic; line-height: 1.1; }
+.idle { color: var(--muted-foreground); text-decoration: line-through; }
 
 button { position: absolute; inset: 0; display: grid; place-content: center; width: 100%; border-radius: 7px; opacity: 0; }
 button:is(:hover, :focus-visible) { background: rgb(41 48 88 / 0.9); opacity: 1; }

@@ -5,7 +5,7 @@ import ../session
 
 pub view Calendar() {
   <section class="calendar">
-    <h3>"Calendar" <small>"Showers, if you nudge nothing more"</small></h3>
+    <h3>"Calendar" <small>"Showers, if you follow your plan"</small></h3>
     <ol>
       for turn in 0..=session.game.puzzle.last_turn() { <Leaf turn={turn}/> }
     </ol>
@@ -26,8 +26,20 @@ view Leaf(turn: Size) {
     <span class="shower">
       if @sky.shower() > 0 { <Icon name={icons.sparkles}/> "{@sky.shower()}" } else { "–" }
     </span>
-    if session.forecast.moves.get(turn) is some(some(_)) {
+    if session.game.moves.get(turn) is some(some(_)) {
       <span class="nudged" role="img" aria-label="A nudge in {@sky.month.title}"></span>
+    }
+    if session.plan.nudge_on(turn) is some(planned) {
+      is_idle = session.forecast.moves[turn] is none
+      kind = if is_idle { "An idle" } else { "A planned" }
+      <span
+        class="planned"
+        class.idle={is_idle}
+        role="img"
+        aria-label="{kind} nudge {planned.direction.name} in {@sky.month.title}"
+      >
+        {planned.direction.name}
+      </span>
     }
     if @is_past {
       <button

@@ -5,7 +5,7 @@ import ../session
 import ./wording { situation }
 
 pub view Controls() {
-  live is_playing = session.outcome == :playing
+  live is_untouched = session.game.turn() == 0 and session.plan.nudges.all(it => it is none)
 
   <section class="controls" aria-label="Your move">
     <p role="status">{situation()}</p>
@@ -16,7 +16,7 @@ pub view Controls() {
             class="clump"
             aria-label="Clump of {clump.grains} at {clump.place.track.title} stop {clump.place.stop}"
             aria-pressed={session.selected == clump.place}
-            disabled={not @is_playing}
+            disabled={not session.can_plan}
             on.click={session.select(
               if session.selected == clump.place { none } else { clump.place }
             )}
@@ -39,7 +39,7 @@ pub view Controls() {
       <button class="ghost" disabled={session.game.turn() == 0} on.click={session.undo()}>
         <Icon name={icons.undo_2}/>"Undo"
       </button>
-      <button class="ghost" disabled={session.game.turn() == 0} on.click={session.rewind(0)}>
+      <button class="ghost" disabled={@is_untouched} on.click={session.start_over()}>
         <Icon name={icons.rotate_ccw}/>"Start over"
       </button>
       <button class="ghost" disabled={session.outcome == :won} on.click={session.ask_for_hint()}>

@@ -13,6 +13,7 @@ pub fn situation() -> Text {
       fell = if session.sky.shower() == 0 { "none" } else { "only {session.sky.shower()}" }
       "{Friend.all[index].title} was promised {promised.with_noun("grain", "grains")}, and {fell} fell. Undo, or go back in the calendar."
     }
+    :playing if session.is_idle => "No dust is here for the planned nudge."
     :playing => plan(session.nudge) else outlook()
   }
 }
@@ -32,10 +33,10 @@ fn explain(given: Hint) -> Text {
   }
 }
 
-// Points to the first night that still needs work.
+// Points to the first night that still needs work, after the whole plan.
 fn outlook() -> Text {
   for index, night in session.game.puzzle.nights {
-    if session.game.sky_on(night.turn).shower() >= night.grains { continue }
+    if session.forecast.sky_on(night.turn).shower() >= night.grains { continue }
     months = (night.turn - session.game.turn()).with_noun("month", "months")
     return "{Friend.all[index].title}'s night is {months} away, and needs more dust. Pick a clump to nudge, or let a month go by."
   }
