@@ -1,6 +1,8 @@
 // What the Hint button says and plans, once nudges have been spent.
 import test_tabs { BrowserTab, css }
-import ./playing { go_on, hint, nudge, open_game, open_sky, score, status, this_month }
+import ./playing {
+  go_on, hint, nudge, open_game, open_sky, picked, planned, score, status, this_month,
+}
 
 with test_tabs
 
@@ -71,6 +73,22 @@ test "neither of two ways to par is sent back" {
   tab.click("Undo")
   nudge(tab, "7 at Brisk stop 13", "Outward")
   expect hint(tab).ends_with("It takes 3 nudges from here.")
+}
+
+test "a hint to go back leaves the plan alone, and one to just wait clears it" {
+  set_time_limit(120s)
+  tab = open_sky(1)
+  nudge(tab, "3 at Steady stop 1", "Outward")
+  nudge(tab, "3 at Slow stop 2", "Inward")
+  for button in ["Clump of 5 at Brisk stop 1", "Outward"] { tab.click(button) }
+  expect hint(tab) == "Par can't be matched from here. Go back to May."
+  expect picked(tab) == "5 Outward"
+  tab.click("Go back to May")
+  expect planned(tab) == "inward outward"
+  expect hint(tab) == "Just wait. Everything is on course."
+  expect planned(tab) == "" and picked(tab) == ""
+  tab.reload()
+  expect score(tab) == "1 nudge · par 1"
 }
 
 test "the help says that hints aim for par" {

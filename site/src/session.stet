@@ -99,10 +99,13 @@ pub fn nudge_toward(direction: Direction) -> Nudge? {
 
 // This plans the hint's move, and leaves it to the player to make.
 pub fn ask_for_hint() {
-  found = hint_for(@game, @level.par)
-  move: Nudge? = if found is some(:play(suggested, _)) { suggested } else { none }
-  select(move?.from)
-  aim(move?.direction)
+  found = hint_for(@game, @level.par) else return
+  if found is :play(_, _) {
+    @plan.adopt(@game.turn(), found)
+    show_month()
+    save_plan()
+  }
+
   @hint = found
 }
 

@@ -284,3 +284,32 @@ test "a plan has the model's nudges, skies and score, however it's changed, play
     }
   }
 }
+
+// Each of `looks` says whether to play the month that a hint has planned, or just to look on.
+test "whatever is planned and whichever month is shown, following the hints wins in exactly par" (
+  number: u8,
+  script: List<Planning>,
+  month: u8,
+  looks: List<Bool>,
+) {
+  set_time_limit(120s)
+  level = levels.charted[Int(number) % levels.charted.size]
+  var plan = Plan(Game(level.puzzle)), diary = Diary { goal: level.puzzle }
+  for step in script { diary.take_step(edit plan, step) }
+  var shown = plan.game.turn() + Int(month) % (level.puzzle.last_turn() + 1 - plan.game.turn())
+  if plan.played_to(shown).outcome() == :won { return }
+  if hint_for(plan.played_to(shown), level.par) is some(:go_back(turn)) {
+    plan.rewind(turn)
+    shown = turn
+  }
+
+  for turn in shown..level.puzzle.last_turn() {
+    given = hint_for(plan.played_to(turn), level.par) else panic("the plan hasn't won yet")
+    expect given is :play(_, _)
+    plan.adopt(turn, given)
+    if looks.get(turn) != true { expect plan.play() }
+  }
+
+  while plan.play() {}
+  expect plan.game.outcome() == :won and plan.game.nudge_count() == level.par
+}

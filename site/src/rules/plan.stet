@@ -1,5 +1,6 @@
 // A game, and the nudges that are planned for the months that it has still to play.
 import ./game { Game, replayed }
+import ./hint { Hint }
 import ./sky { Nudge }
 
 // `nudges` has a place for each month before the last night's. It begins with the moves that have
@@ -37,6 +38,16 @@ pub fn Plan.forecast(self) -> Game {
   game
 }
 
+// The game as it would stand in one month, if the plan were played up to there.
+pub fn Plan.played_to(self, turn: Size) -> Game {
+  claim result.puzzle == @game.puzzle
+  claim result.moves == @forecast().moves[..min(turn, @nudges.size)]
+
+  var game = @forecast()
+  game.rewind(turn)
+  game
+}
+
 // This leaves out the idle ones.
 pub fn Plan.planned_count(self) -> Int { @forecast().nudge_count() - @game.nudge_count() }
 
@@ -49,6 +60,26 @@ pub fn Plan.set(edit self, turn: Size, nudge: Nudge?) {
   }
 
   @nudges[turn] = nudge
+}
+
+// Plans what a hint says to do in that month. The later months are left alone, unless it says that
+// there's nothing more to do.
+pub fn Plan.adopt(edit self, turn: Size, hint: Hint) {
+  require hint is :go_back(_) or @game.turn() <= turn < @nudges.size
+  claim identical(@game, old @game)
+  claim every month, planned in @nudges {
+    planned == match hint {
+      :play(move, _) if month == turn => move
+      :play(none, 0) if month > turn => none
+      else => (old @nudges)[month]
+    }
+  }
+
+  :play(move, _) = hint else return
+  @set(turn, move)
+  if hint is :play(none, 0) {
+    for later in turn + 1..@nudges.size { @set(later, none) }
+  }
 }
 
 // Plays this month with its planned nudge, or drops that if it's idle. Returns false, and changes
