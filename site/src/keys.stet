@@ -1,14 +1,31 @@
 import widgets/shortcuts { Command }
 import ./session
 
-pub type Shortcut = next_clump | previous_clump | inward | outward | advance | undo | hint
+pub type Shortcut =
+  | next_clump
+  | previous_clump
+  | inward
+  | outward
+  | earlier
+  | later
+  | go_on
+  | undo
+  | hint
 
-pub const commands: List<Command<Shortcut>> = [
+live go_on_label: Text = if session.is_looking_ahead {
+  "Return to {session.game.sky().month.title}"
+} else {
+  "Go on to the next month"
+}
+
+pub live commands: List<Command<Shortcut>> = [
   Command { id: :next_clump, label: "Pick the next clump", keys: "right" },
   Command { id: :previous_clump, label: "Pick the one before", keys: "left" },
   Command { id: :inward, label: "Plan a nudge inward", keys: "i" },
   Command { id: :outward, label: "Plan a nudge outward", keys: "o" },
-  Command { id: :advance, label: "Go on to the next month", keys: "n" },
+  Command { id: :earlier, label: "Look a month earlier", keys: "[" },
+  Command { id: :later, label: "Look a month later", keys: "]" },
+  Command { id: :go_on, label: @go_on_label, keys: "n" },
   Command { id: :undo, label: "Undo", keys: "u" },
   Command { id: :hint, label: "Hint", keys: "h" },
 ]
@@ -16,13 +33,15 @@ pub const commands: List<Command<Shortcut>> = [
 var listener = shortcuts.Listener()
 
 pub fn press(event: KeyEvent) {
-  shortcut = @listener.press(event, commands) else return
+  shortcut = @listener.press(event, @commands) else return
   match shortcut {
     :next_clump => step_selection(1)
     :previous_clump => step_selection(-1)
     :inward => session.toggle_aim(:inward)
     :outward => session.toggle_aim(:outward)
-    :advance => session.advance()
+    :earlier => session.look_at(session.shown_turn - 1)
+    :later => session.look_at(session.shown_turn + 1)
+    :go_on => session.go_on()
     :undo => session.undo()
     :hint => session.ask_for_hint()
   }

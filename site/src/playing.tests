@@ -69,3 +69,25 @@ pub fn planned(tab: BrowserTab) -> Text { tab.texts(css(".planned")).join(" ") }
 
 // The clump and the aim that are pressed.
 pub fn picked(tab: BrowserTab) -> Text { tab.texts(css(".choices [aria-pressed=true]")).join(" ") }
+
+pub fn month_shown(tab: BrowserTab) -> Text { tab.texts(css(".months p")).join("") }
+
+// Looks at a month, and plans its nudge.
+pub fn plan_in(tab: BrowserTab, month: Str, clump: Str, direction: Str) {
+  for button in ["Look at {month}", "Clump of {clump}", direction] { tab.click(button) }
+}
+
+// A win in par on sky 12.
+pub const storm = [
+  ("April", "12 at Brisk stop 7", "Inward"),
+  ("June", "16 at Swift stop 1", "Outward"),
+  ("July", "16 at Brisk stop 3", "Outward"),
+  ("October", "8 at Brisk stop 8", "Outward"),
+  ("November", "8 at Steady stop 13", "Inward"),
+]
+
+pub fn open_storm_plan() -> BrowserTab {
+  tab = open_sky(12)
+  for (month, clump, direction) in storm { plan_in(tab, month, clump, direction) }
+  tab
+}

@@ -1,4 +1,4 @@
-// The game that's being played, and the nudges that are planned for it.
+// The game that's being played, the nudges that are planned for it, and the month that's shown.
 import storage
 import ./frames { prefers_stillness }
 import ./friends { Friend }
@@ -23,21 +23,25 @@ pub var level_number: LevelNumber = @progress.level
 pub live level = levels.numbered(@level_number)
 pub var plan = @saved_games.value.resume(@level_number, @level.puzzle)
 pub live game = @plan.game
-pub live sky = @game.sky()
 pub live outcome = @game.outcome()
 pub live stars = stars_for(@game.nudge_count(), @level.par)
 
 // The game as it would be after the whole plan.
 pub live forecast = @plan.forecast()
 
-pub live can_plan = @outcome == :playing
+// The month that's on the chart, which is this one unless the player is looking ahead.
+pub var shown_turn: Size = @game.turn()
+pub live shown_game = @plan.played_to(@shown_turn)
+pub live sky = @shown_game.sky()
+pub live is_looking_ahead = @shown_turn > @game.turn()
+pub live can_plan = @outcome == :playing and @shown_turn < @game.puzzle.last_turn()
 
-// This month's planned nudge, unless it's idle. Its clump is always the selected one.
-pub live nudge: Nudge? = if @can_plan { @forecast.moves[@game.turn()] } else { none }
-pub live is_idle = @can_plan and @nudge is none and @plan.nudge_on(@game.turn()) is not none
+// The shown month's planned nudge, unless it's idle. Its clump is always the selected one.
+pub live nudge: Nudge? = if @can_plan { @forecast.moves[@shown_turn] } else { none }
+pub live is_idle = @can_plan and @nudge is none and @plan.nudge_on(@shown_turn) is not none
 pub var selected: Place? = @nudge?.from
 
-// A hint is shown until the plan changes.
+// A hint is shown until the plan or the month changes.
 pub var hint: Hint? = none
 
 // A move is made at once, and this is the chart catching up with it.
@@ -49,6 +53,7 @@ pub live watching: Friend? = if @motion is none { @guest } else { none }
 
 // The page's tests check these after every event.
 tested claim @game.puzzle == @level.puzzle
+tested claim @shown_turn == @game.turn() or can_look_at(@shown_turn)
 
 tested claim if @selected is some(place) {
   @can_plan and @sky.clump_at(place) is not none
@@ -58,16 +63,29 @@ tested claim if @nudge is some(planned) { @selected == planned.from and @sky.all
 
 // A hint is never left over from another move or another plan.
 tested claim if @hint is some(:play(move, _)) { @nudge == move }
-tested claim @hint is none or @hint == hint_for(@game, @level.par)
+tested claim @hint is none or @hint == hint_for(@shown_game, @level.par)
 
 // A friend only sees a shower on their own night, and only if it's as strong as was promised.
 tested claim if @guest is some(friend) {
   night = @game.puzzle.nights[Int(friend)]
-  night.turn == @game.turn() and @sky.shower() >= night.grains
+  night.turn == @game.turn() and @game.sky().shower() >= night.grains
 }
 
 // The chart and the night sky both wait for the motion, so it's never left with nothing to end it.
-tested claim if @motion is not none { play_out.running }
+tested claim if @motion is not none { play_out.running and not @is_looking_ahead }
+
+pub fn can_look_at(turn: Int) -> Bool {
+  @outcome == :playing and @game.turn() <= turn <= @game.puzzle.last_turn()
+}
+
+// This cuts short a month that's playing out, but not the shower that it brings.
+pub fn look_at(turn: Int) {
+  if turn == @shown_turn or not can_look_at(turn) { return }
+  stop_motion()
+  show_month(turn)
+}
+
+pub fn return_to_present() { look_at(@game.turn()) }
 
 pub fn select(place: Place?) {
   @selected = if @can_plan { place } else { none }
@@ -83,8 +101,8 @@ pub fn aim(direction: Direction?) {
 
 fn plan_month(move: Nudge?) {
   @hint = none
-  if not @can_plan or @plan.nudge_on(@game.turn()) == move { return }
-  @plan.set(@game.turn(), move)
+  if not @can_plan or @plan.nudge_on(@shown_turn) == move { return }
+  @plan.set(@shown_turn, move)
   save_plan()
 }
 
@@ -99,20 +117,25 @@ pub fn nudge_toward(direction: Direction) -> Nudge? {
 
 // This plans the hint's move, and leaves it to the player to make.
 pub fn ask_for_hint() {
-  found = hint_for(@game, @level.par) else return
+  found = hint_for(@shown_game, @level.par) else return
   if found is :play(_, _) {
-    @plan.adopt(@game.turn(), found)
-    show_month()
+    @plan.adopt(@shown_turn, found)
+    show_month(@shown_turn)
     save_plan()
   }
 
   @hint = found
 }
 
-pub fn advance() {
+// What the main button and its key do.
+pub fn go_on() {
+  if @is_looking_ahead { return_to_present() } else { advance() }
+}
+
+fn advance() {
   month = Motion(@sky, @nudge)
   if @guest is not none or not @plan.play() { return }
-  show_month()
+  show_month(@game.turn())
   if @outcome is not :missed(_) {
     @guest = @game.puzzle.night_on(@game.turn()).map(index => Friend.all[index])
   }
@@ -156,17 +179,22 @@ fn animate(month: Motion) {
   }
 }
 
-fn show_month() {
+fn stop_motion() {
+  play_out.stop()
+  @motion = none
+}
+
+fn show_month(turn: Size) {
+  @shown_turn = turn
   @selected = @nudge?.from
   @hint = none
 }
 
 // Drops whatever belonged to the month that the game has just left.
 fn settle() {
-  play_out.stop()
-  @motion = none
+  stop_motion()
   @guest = none
-  show_month()
+  show_month(@game.turn())
 }
 
 pub fn rewind(turn: Size) {

@@ -25,7 +25,7 @@ view Entry(number: LevelNumber, on.open) {
     aria-current={number == session.level_number}
     on.click={
       is_under_way = number == session.level_number and session.outcome != :won
-      if not is_under_way { session.open_level(number) }
+      if is_under_way { session.return_to_present() } else { session.open_level(number) }
       on.open()
     }
   >

@@ -9,14 +9,14 @@ import ../picture/point { Point }
 import ../rules/tracks { Direction, Place }
 import ../session
 
-data Drag { pointer: Int, clump: Place, from: Point }
+data Drag { pointer: Int, turn: Int, clump: Place, from: Point }
 
 var drag: Drag? = none
 var is_over_handle = false
 
 live scene = Scene {
   puzzle: session.game.puzzle,
-  turn: session.game.turn(),
+  turn: session.shown_turn,
   sky: session.sky,
   selected: session.selected,
   nudge: session.nudge,
@@ -58,13 +58,19 @@ fn press(event: PointerEvent) {
   match handles.nearest(session.sky, session.selected, on_chart(event)) {
     some(:clump(place)) => {
       session.select(place)
-      @drag = Drag { pointer: event.id, clump: place, from: on_chart(event) }
+      @drag = Drag {
+        pointer: event.id,
+        turn: session.shown_turn,
+        clump: place,
+        from: on_chart(event),
+      }
     }
     some(:arrow(direction)) => {
       session.aim(direction)
       nudge = session.nudge else panic("only a legal nudge has an arrow")
       @drag = Drag {
         pointer: event.id,
+        turn: session.shown_turn,
         clump: nudge.from,
         from: handles.drag_origin(on_chart(event), nudge),
       }
@@ -87,7 +93,7 @@ fn cancel_drag(event: PointerEvent) {
   }
 }
 
-// A key may have picked another clump since the drag began.
+// A key may have picked another clump, or shown another month, since the drag began.
 fn Drag.aim(self, direction: Direction?) {
-  if session.selected == @clump { session.aim(direction) }
+  if session.shown_turn == @turn and session.selected == @clump { session.aim(direction) }
 }

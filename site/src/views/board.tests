@@ -2,7 +2,9 @@ import test_tabs { BrowserTab, css, open_blank_tab, wait }
 import ../friends { Friend }
 import ../looking { color_at, on_screen, stop_point }
 import ../picture/bodies
-import ../playing { advance, choose_sky, open_game, plan_first_nudge, showers, status }
+import ../playing {
+  advance, choose_sky, open_game, open_sky, plan_first_nudge, plan_in, planned, showers, status,
+}
 import ../rules/giant { Giant }
 import ../rules/helpers { at, clump_at }
 import ../rules/sky { Nudge, Sky }
@@ -232,4 +234,64 @@ test "of two clumps side by side, either can be picked, or one nudged into the o
   click_at(tab, handles.arrow_point(sky, nudge) else panic("there's a track inside the Brisk one"))
   advance(tab)
   expect tab.texts(css(".clump")) == ["16"]
+}
+
+// Its stops are orange too, but they can be seen through.
+fn has_giant(tab: BrowserTab, stop: Int) -> Bool {
+  pixel = on_screen(tab, chart.giant_point(Giant { stop }))
+  found = tab.color_at(css("#chart"), pixel.x, pixel.y)
+  found.r > 140 and found.a == 255
+}
+
+test "looking ahead shows that month's dust, giant and rings, and returning puts them back" {
+  set_time_limit(120s)
+  tab = open_sky(12)
+  tab.click("Look at May")
+  expect stops_with_dust(tab) == ["swift 8", "brisk 9"]
+  expect has_giant(tab, 17) and not has_giant(tab, 11)
+  expect has_ring(tab, stop_point(:brisk, 13), :mira)
+    and has_ring(tab, stop_point(:swift, 4), :theo)
+  tab.click("Return to February")
+  expect stops_with_dust(tab) == ["swift 9", "brisk 3"]
+  expect has_giant(tab, 11) and not has_giant(tab, 17)
+  expect not has_ring(tab, stop_point(:brisk, 13), :mira)
+}
+
+test "a later month is planned on the chart, but not the last night's" {
+  set_time_limit(120s)
+  tab = open_sky(1)
+  tab.click("Later")
+  click_at(tab, stop_point(:steady, 3))
+  click_at(tab, stop_point(:slow, 4))
+  for button in ["Earlier", "Later"] { tab.click(button) }
+  expect stops_with_dust(tab) == ["swift 4", "brisk 13", "slow 4"]
+  click_at(tab, chart.center)
+  tab.click("Look at August")
+  click_at(tab, stop_point(:swift, 3))
+  click_at(tab, stop_point(:brisk, 4))
+  expect planned(tab) == "" and tab.is_disabled("Outward")
+}
+
+test "a drag doesn't carry over to another month's nudge from the same stop" {
+  set_time_limit(120s)
+  tab = open_sky(1)
+  plan_in(tab, "April", "3 at Steady stop 1", "Inward")
+  plan_in(tab, "May", "3 at Brisk stop 3", "Inward")
+  plan_in(tab, "July", "5 at Brisk stop 3", "Outward")
+  tab.click("Look at May")
+  move_to(tab, stop_point(:swift, 2))
+  tab.pointer_down()
+  for _ in 0..2 { tab.press("]") }
+  move_to(tab, chart.center)
+  tab.pointer_up()
+  expect planned(tab) == "inward inward outward"
+}
+
+test "after a miss, pressing the chart leaves the plan alone" {
+  tab = open_sky(1)
+  plan_in(tab, "May", "8 at Swift stop 4", "Outward")
+  for _ in 0..2 { tab.press("n") }
+  click_at(tab, stop_point(:swift, 4))
+  click_at(tab, chart.center)
+  expect status(tab).starts_with("Mira was promised") and planned(tab) == "outward"
 }

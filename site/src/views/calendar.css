@@ -21,10 +21,11 @@ li {
 }
 
 li[aria-current="true"] { outline: 2px solid rgb(96 176 255); outline-offset: 1px; }
+.ahead { outline: 2px dashed rgb(96 176 255); outline-offset: 1px; background: #1d4272; }
 
 .month { border-radius: 7px 7px 0 0; background: var(--border); font-size: 0.78rem; font-weight: 600; }
 .promised .month { background: var(--friend); color: var(--background); }
-li:has(button) .month { opacity: 0.65; }
+.past .month { opacity: 0.65; }
 
 .shower {
   display: flex;
@@ -40,4 +41,5 @@ li:has(button) .month { opacity: 0.65; }
 .idle { color: var(--muted-foreground); text-decoration: line-through; }
 
 button { position: absolute; inset: 0; display: grid; place-content: center; width: 100%; border-radius: 7px; opacity: 0; }
-button:is(:hover, :focus-visible) { background: rgb(41 48 88 / 0.9); opacity: 1; }
+button:is(:hover, :focus-visible) { background: rgb(255 255 255 / 0.1); opacity: 1; }
+.past button:is(:hover, :focus-visible) { background: rgb(41 48 88 / 0.9); }

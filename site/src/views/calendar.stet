@@ -20,6 +20,8 @@ view Leaf(turn: Size) {
   <li
     class={@friend?.name}
     class.promised={@friend is not none}
+    class.past={@is_past}
+    class.ahead={session.is_looking_ahead and turn == session.shown_turn}
     aria-current={turn == session.game.turn()}
   >
     <span class="month">{@sky.month.short_title()}</span>
@@ -41,13 +43,13 @@ view Leaf(turn: Size) {
         {planned.direction.name}
       </span>
     }
-    if @is_past {
+    if @is_past or session.can_look_at(turn) {
       <button
         class="plain"
-        aria-label="Go back to {@sky.month.title}"
-        on.click={session.rewind(turn)}
+        aria-label="{if @is_past { "Go back to" } else { "Look at" }} {@sky.month.title}"
+        on.click={if @is_past { session.rewind(turn) } else { session.look_at(turn) }}
       >
-        <Icon name={icons.undo_2}/>
+        if @is_past { <Icon name={icons.undo_2}/> }
       </button>
     }
   </li>

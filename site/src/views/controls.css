@@ -7,6 +7,11 @@
   background: var(--card);
 }
 
+.months { display: flex; align-items: center; border-radius: var(--radius); background: var(--muted); }
+.months p { flex: 1; font-size: 0.875rem; line-height: 1.15; text-align: center; }
+.months button { gap: 0.125rem; height: 2.4rem; padding-inline: 0.375rem; }
+.ahead { background: #1d4272; font-weight: 600; }
+
 /* This has room for its longest message, so that the buttons below it stay put. */
 [role="status"] { min-height: 2lh; font-size: 0.875rem; }
 
@@ -22,11 +27,11 @@
 
 .primary { height: 2.9rem; font-size: 1rem; font-weight: 600; }
 
-/* A phone only has room for three rows of buttons. So when the clumps fill the first, the aims share
+/* A phone only has room for three more rows of buttons. So when the clumps fill the first, the aims share
    the second with the main button, whose least width leaves room for just them. */
 @media (max-width: 28rem), (max-height: 34rem) {
   .controls { display: flex; flex-wrap: wrap; gap: 0.25rem; padding: 0.375rem 0.375rem 0.125rem; }
-  [role="status"], .tools { width: 100%; }
+  .months, [role="status"], .tools { width: 100%; }
   [role="status"] { padding-inline: 0.25rem; line-height: 1.3; }
   .choices { display: contents; }
   .clumps { display: flex; gap: 0.25rem; min-width: 0; }

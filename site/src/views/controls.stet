@@ -8,6 +8,7 @@ pub view Controls() {
   live is_untouched = session.game.turn() == 0 and session.plan.nudges.all(it => it is none)
 
   <section class="controls" aria-label="Your move">
+    <Months/>
     <p role="status">{situation()}</p>
     <div class="choices">
       <div class="clumps">
@@ -42,11 +43,29 @@ pub view Controls() {
       <button class="ghost" disabled={@is_untouched} on.click={session.start_over()}>
         <Icon name={icons.rotate_ccw}/>"Start over"
       </button>
-      <button class="ghost" disabled={session.outcome == :won} on.click={session.ask_for_hint()}>
+      <button class="ghost" disabled={session.shown_game.outcome() == :won} on.click={session.ask_for_hint()}>
         <Icon name={icons.lightbulb}/>"Hint"
       </button>
     </div>
   </section>
+}
+
+view Months() {
+  live month = session.sky.month.title
+
+  <div class="months" class.ahead={session.is_looking_ahead}>
+    <Look turn={session.shown_turn - 1}><Icon name={icons.chevron_left}/>"Earlier"</Look>
+    <p aria-live="polite">
+      if session.is_looking_ahead { "Looking ahead to {@month}" } else { "It's {@month}" }
+    </p>
+    <Look turn={session.shown_turn + 1}>"Later"<Icon name={icons.chevron_right}/></Look>
+  </div>
+}
+
+view Look(turn: Int, children: view()) {
+  <button class="ghost" disabled={not session.can_look_at(turn)} on.click={session.look_at(turn)}>
+    children()
+  </button>
 }
 
 view Aim(direction: Direction, children: view()) {
@@ -66,13 +85,18 @@ view Advance() {
     id="advance"
     class="primary"
     disabled={session.outcome != :playing}
-    on.click={session.advance()}
+    on.click={session.go_on()}
   >
-    if session.nudge is none {
-      "Wait until {@next_month}"
+    if session.is_looking_ahead {
+      <Icon name={icons.arrow_left}/>
+      "Return to {session.game.sky().month.title}"
     } else {
-      "Nudge, and go on to {@next_month}"
+      if session.nudge is none {
+        "Wait until {@next_month}"
+      } else {
+        "Nudge, and go on to {@next_month}"
+      }
+      <Icon name={icons.arrow_right}/>
     }
-    <Icon name={icons.arrow_right}/>
   </button>
 }

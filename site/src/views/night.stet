@@ -10,9 +10,9 @@ import ./rating { Rating }
 import ./wording { verdict }
 
 pub view NightView(guest: Friend) {
-  live month = session.sky.month
+  live month = session.game.sky().month
   live is_won = session.outcome == :won
-  live grains = session.sky.shower()
+  live grains = session.game.sky().shower()
 
   <dialog.Dialog class="night" aria-label="The night sky" on.close={session.stop_watching()}>
     <Scenery month={@month} grains={@grains} guest={guest}/>

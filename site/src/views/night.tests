@@ -1,6 +1,6 @@
 import test_tabs { css, wait }
 import ../playing {
-  advance, choose_sky, open_game, plan_first_nudge, standings, status, this_month,
+  advance, choose_sky, month_shown, open_game, plan_first_nudge, standings, status, this_month,
 }
 
 with test_tabs
@@ -73,4 +73,14 @@ test "the night sky gives way to a next sky that starts in a month with no cross
   tab.click("Next sky")
   wait(1s)
   expect tab.is_visible("6. Hat Trick") and this_month(tab) == "Mar"
+}
+
+test "looking ahead while a month plays out still shows that month's shower" {
+  tab = open_game()
+  plan_first_nudge(tab)
+  for key in ["n", "]"] { tab.press(key) }
+  expect tab.is_visible("The Eta Aquariids, May 6")
+  expect tab.is_visible("Earth runs through 3 grains of comet dust.")
+  tab.click("Back to the chart")
+  expect month_shown(tab) == "Looking ahead to June"
 }

@@ -37,8 +37,14 @@ fn explain(given: Hint) -> Text {
 fn outlook() -> Text {
   for index, night in session.game.puzzle.nights {
     if session.forecast.sky_on(night.turn).shower() >= night.grains { continue }
-    months = (night.turn - session.game.turn()).with_noun("month", "months")
-    return "{Friend.all[index].title}'s night is {months} away, and needs more dust. Pick a clump to nudge, or let a month go by."
+    friend = Friend.all[index].title
+    if night.turn <= session.shown_turn {
+      month = session.game.puzzle.month_on(night.turn)
+      return "{friend}'s night needs more dust. Look at a month before {month.title} to plan for it."
+    }
+
+    months = (night.turn - session.shown_turn).with_noun("month", "months")
+    return "{friend}'s night is {months} away, and needs more dust. Pick a clump to nudge, or let a month go by."
   }
 
   "Everything is on course. Let the months go by."
