@@ -1,7 +1,8 @@
 // What the Hint button says and plans, once nudges have been spent.
 import test_tabs { BrowserTab, css }
 import ./playing {
-  go_on, hint, nudge, open_game, open_sky, picked, planned, score, status, this_month,
+  go_on, hint, nudge, open_game, open_sky, picked, plan_in, planned, score, standings, status,
+  this_month,
 }
 
 with test_tabs
@@ -89,6 +90,59 @@ test "a hint to go back leaves the plan alone, and one to just wait clears it" {
   expect planned(tab) == "" and picked(tab) == ""
   tab.reload()
   expect score(tab) == "1 nudge · par 1"
+}
+
+test "hints plan one month after another with none played, and are off once the plan has won" {
+  set_time_limit(120s)
+  tab = open_sky(9)
+  for (left, clump, aim) in [
+    ("3 nudges", "6 at Steady stop 18", "Inward"),
+    ("2 nudges", "6 at Brisk stop 1", "Outward"),
+    ("1 nudge", "3 at Swift stop 1", "Outward"),
+  ] {
+    expect hint(tab).ends_with("It takes {left} from here.")
+    for button in ["Clump of {clump}", aim] {
+      expect tab.attribute(button, "aria-pressed") == "true"
+    }
+
+    tab.click("Later")
+  }
+
+  expect this_month(tab) == "Apr" and score(tab) == "0 nudges + 3 planned · par 3"
+  tab.click("Look at December")
+  tab.press("h")
+  expect tab.is_disabled("Hint") and status(tab) == "Everything is on course. Let the months go by."
+  tab.click("Earlier")
+  expect tab.is_enabled("Hint")
+}
+
+test "a hint counts the nudges that are planned before its month, and any night missed on the way" {
+  set_time_limit(120s)
+  tab = open_sky(12)
+  plan_in(tab, "February", "12 at Brisk stop 3", "Inward")
+  tab.click("Look at March")
+  expect hint(tab) == "Par can't be matched from here. Go back to February."
+  expect planned(tab) == "inward"
+  tab.click("Start over")
+  for month in ["September", "December"] {
+    tab.click("Look at {month}")
+    expect hint(tab) == "Par can't be matched from here. Go back to April."
+  }
+}
+
+test "a hint leaves a later month's bad nudge planned, until it says to just wait" {
+  set_time_limit(120s)
+  tab = open_sky(1)
+  plan_in(tab, "April", "3 at Steady stop 1", "Outward")
+  plan_in(tab, "June", "5 at Brisk stop 1", "Outward")
+  expect standings(tab)[1] == "No dust due"
+  tab.click("Look at April")
+  expect hint(tab).starts_with("Nudge the clump of 3") and planned(tab) == "outward outward"
+  tab.click("Look at May")
+  expect status(tab).starts_with("Theo's night is 2 months away")
+  expect hint(tab) == "Just wait. Everything is on course."
+  expect planned(tab) == "outward" and score(tab) == "0 nudges + 1 planned · par 1"
+  expect standings(tab) == ["On course", "On course", "On course"]
 }
 
 test "the help says that hints aim for par" {

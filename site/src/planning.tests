@@ -1,12 +1,100 @@
 // Planning nudges, going back with them, and saving them.
 import test_tabs { BrowserTab, css, role }
 import ./playing {
-  choose_sky, go_on, nudge, open_sky, picked, planned, score, standings, status, this_month,
+  choose_sky, go_on, month_shown, nudge, open_sky, open_storm_plan, picked, plan_in, planned, score,
+  showers, standings, status, this_month,
 }
 
 with test_tabs
 
 const all_on_course: List<Text> = ["On course", "On course", "On course"]
+
+fn expect_storm_plan(tab: BrowserTab) {
+  expect showers(tab) == "– – – – – 16 8 – – – 8" and standings(tab) == all_on_course
+  expect planned(tab) == "inward outward outward outward inward" and tab.count(css(".idle")) == 0
+  expect score(tab) == "0 nudges + 5 planned · par 5"
+}
+
+// Pressing the picked clump again picks none.
+fn clear(tab: BrowserTab, month: Str) {
+  tab.click("Look at {month}")
+  tab.click(css(".clump[aria-pressed=true]"))
+}
+
+test "a whole plan earns nothing until it's played, and then brings what it forecast" {
+  set_time_limit(180s)
+  tab = open_storm_plan()
+  expect_storm_plan(tab)
+  tab.click("Skies")
+  expect tab.is_visible("Sky 12, The Great Storm, 0 of 3 stars")
+  tab.click("Close")
+  expect month_shown(tab) == "Looking ahead to November"
+  tab.reload()
+  expect month_shown(tab) == "It's February"
+  expect_storm_plan(tab)
+
+  var seen = List<Text>()
+  for _ in 0..10 {
+    if tab.is_visible("Back to the chart") { tab.click("Back to the chart") }
+    tab.click(css("#advance"))
+    seen.append(tab.texts(css(".strength")))
+  }
+
+  expect seen == [16, 8, 8].map(grains => "Earth runs through {grains} grains of comet dust.")
+  expect score(tab) == "5 nudges · par 5" and tab.count(css(".verdict .earned")) == 3
+  tab.reload()
+  expect score(tab) == "0 nudges · par 5" and planned(tab) == ""
+}
+
+test "changing an earlier month leaves the later nudges idle, or moving other clumps" {
+  set_time_limit(180s)
+  tab = open_storm_plan()
+  clear(tab, "June")
+  for (direction, month) in [("outward", "July"), ("outward", "October"), ("inward", "November")] {
+    expect tab.is_visible(role(:img, "An idle nudge {direction} in {month}"))
+  }
+
+  expect tab.count(css(".idle")) == 3 and score(tab) == "0 nudges + 1 planned · par 5"
+  expect standings(tab) == ["No dust due", "No dust due", "No dust due"]
+  tab.reload()
+  plan_in(tab, "June", "16 at Swift stop 1", "Outward")
+  expect_storm_plan(tab)
+  clear(tab, "April")
+  tab.click("Look at June")
+  expect picked(tab) == "4 Outward" and score(tab) == "0 nudges + 4 planned · par 5"
+  expect showers(tab) == "– – – – – 4 2 – – – 2"
+  expect standings(tab) == ["Too faint", "Too faint", "Too faint"]
+}
+
+fn reach_idle_january() -> BrowserTab {
+  tab = open_sky(3)
+  plan_in(tab, "December", "6 at Swift stop 3", "Outward")
+  plan_in(tab, "January", "6 at Brisk stop 6", "Inward")
+  clear(tab, "December")
+  go_on(tab)
+  expect status(tab) == "No dust is here for the planned nudge." and picked(tab) == ""
+  tab
+}
+
+test "an idle nudge's month is a wait, and playing it drops the nudge" {
+  set_time_limit(120s)
+  tab = reach_idle_january()
+  tab.click("Wait until February")
+  expect tab.is_visible("Earth runs through 5 grains of comet dust.")
+  expect tab.has_text(css(".remark"), "Mira") and score(tab) == "0 nudges · par 2"
+  for button in ["Back to the chart", "Go back to December"] { tab.click(button) }
+  plan_in(tab, "December", "6 at Swift stop 3", "Outward")
+  expect score(tab) == "0 nudges + 1 planned · par 2" and planned(tab) == "outward"
+}
+
+test "an idle nudge is cleared by picking a clump, but not by aiming with none picked" {
+  set_time_limit(120s)
+  tab = reach_idle_january()
+  for key in ["i", "o"] { tab.press(key) }
+  expect planned(tab) == "inward"
+  tab.click("Clump of 6 at Swift stop 6")
+  expect planned(tab) == "" and picked(tab) == "6"
+}
 
 fn play_rush_hour() -> BrowserTab {
   tab = open_sky(9)
