@@ -51,7 +51,11 @@ button { touch-action: manipulation; }
 
 .briefing { display: grid; gap: 0.5rem; }
 .advice, .score { color: var(--muted-foreground); }
-.score { white-space: nowrap; }
+
+/* A score that counts a plan may take two lines. They fit beside the title, so nothing below moves. */
+.heading h2 { flex: none; }
+.score { font-size: 0.875rem; line-height: 1; text-align: end; }
+.score span { display: inline-block; }
 
 #chart { width: calc(100% + 1.5rem); max-width: none; margin-inline: -0.75rem; aspect-ratio: 1; }
 

@@ -143,6 +143,9 @@ test "the page fits a small phone" {
   choose_sky(tab, 12)
   tab.resize(320, 640)
   expect not tab.overflows_horizontally(css("html"))
+  for key in ["]", "]", "h"] { tab.press(key) }
+  expect score(tab) == "0 nudges + 1 planned · par 5"
+  expect not tab.overflows_horizontally(css("html"))
 }
 
 test "the page, the help and the list of skies say the same in a window of any shape" {

@@ -1,6 +1,6 @@
 // What a player can see at one time on a phone, which is held upright or on its side.
 import test_tabs { BoundingBox, BrowserTab, css, open_blank_tab }
-import ./playing { go_on, open_game, status }
+import ./playing { go_on, month_shown, open_game, score, status, storm }
 
 with test_tabs
 
@@ -32,7 +32,13 @@ fn expect_all_in_view(tab: BrowserTab, phone: Phone) {
   tools = tab.bounding_box(css(".tools"))
   below = tools.y + tools.height - F64(phone.height)
   if below > 0.5 { tab.scroll_by(css(".tools"), 0.0, below) }
-  for part in ["#chart", ".promises li", ".controls [role=status]", ".controls button"] {
+  for part in [
+    "#chart",
+    ".promises li",
+    ".month-shown",
+    ".controls [role=status]",
+    ".controls button",
+  ] {
     boxes = tab.bounding_boxes(css(part))
     expect not boxes.is_empty() and boxes.all(box => phone.shows(box))
   }
@@ -67,6 +73,30 @@ test "so can the longer sentence that tells of a split" {
   expect_all_in_view(tab, phone)
 }
 
+test "a whole plan is laid out with no more scrolling, and nothing moves meanwhile" {
+  set_time_limit(240s)
+  phone = each(Phone.all)
+  tab = open_on(phone, each(false, true), 12)
+  expect_all_in_view(tab, phone)
+  fixed = css(".heading, #chart, .promises, .month-shown, .tools button")
+  at_first = tab.bounding_boxes(fixed)
+  for (month, clump, direction) in storm {
+    while month_shown(tab) != "Looking ahead to {month}" {
+      tab.click("Later")
+      expect tab.bounding_boxes(fixed) == at_first
+    }
+
+    for button in ["Clump of {clump}", direction] {
+      tab.click(button)
+      expect tab.bounding_boxes(fixed) == at_first
+    }
+
+    expect_all_in_view(tab, phone)
+  }
+
+  expect score(tab) == "0 nudges + 5 planned · par 5"
+}
+
 // Each of these splits a clump or sets one up, until there are eight.
 const crowding = [
   ("7 at Slow stop 16", "Inward"),
@@ -97,6 +127,9 @@ test "it all stays in view, and the buttons stay put, as the dust is split up" {
 
   expect tab.count(css(".clump")) == 8
   expect_all_in_view(tab, phone)
+  tab.click("Later")
+  expect_all_in_view(tab, phone)
+  expect tab.bounding_box(css(".tools")) == before
 }
 
 test "it all stays in view with one clump, through a fling, a win and a miss" {

@@ -70,7 +70,7 @@ pub fn planned(tab: BrowserTab) -> Text { tab.texts(css(".planned")).join(" ") }
 // The clump and the aim that are pressed.
 pub fn picked(tab: BrowserTab) -> Text { tab.texts(css(".choices [aria-pressed=true]")).join(" ") }
 
-pub fn month_shown(tab: BrowserTab) -> Text { tab.texts(css(".months p")).join("") }
+pub fn month_shown(tab: BrowserTab) -> Text { tab.texts(css(".month-shown")).join("") }
 
 // Looks at a month, and plans its nudge.
 pub fn plan_in(tab: BrowserTab, month: Str, clump: Str, direction: Str) {

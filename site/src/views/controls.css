@@ -1,16 +1,21 @@
 .controls {
   display: grid;
   gap: 0.6rem;
-  padding: 0.8rem 0.9rem 0.5rem;
+  padding: 0 0.9rem 0.5rem;
   border: 1px solid var(--border);
   border-radius: 14px;
   background: var(--card);
 }
 
-.months { display: flex; align-items: center; border-radius: var(--radius); background: var(--muted); }
-.months p { flex: 1; font-size: 0.875rem; line-height: 1.15; text-align: center; }
-.months button { gap: 0.125rem; height: 2.4rem; padding-inline: 0.375rem; }
-.ahead { background: #1d4272; font-weight: 600; }
+.month-shown {
+  border-radius: 0 0 8px 8px;
+  background: var(--muted);
+  font-size: 0.875rem;
+  font-weight: 600;
+  text-align: center;
+}
+
+.ahead { background: rgb(96 176 255); color: var(--background); }
 
 /* This has room for its longest message, so that the buttons below it stay put. */
 [role="status"] { min-height: 2lh; font-size: 0.875rem; }
@@ -18,7 +23,8 @@
 .choices, .aims, .tools { display: flex; flex-wrap: wrap; gap: 0.35rem; }
 .clumps { display: contents; }
 .aims { margin-inline-start: auto; }
-.tools { justify-content: space-around; }
+.tools { gap: 0; }
+.tools button { flex: auto; gap: 0.25rem; padding-inline: 0.25rem; }
 
 .choices button { height: 2.4rem; border: 1px solid #454f8a; background: transparent; }
 .choices button:enabled:hover { border-color: var(--foreground); }
@@ -27,11 +33,12 @@
 
 .primary { height: 2.9rem; font-size: 1rem; font-weight: 600; }
 
-/* A phone only has room for three more rows of buttons. So when the clumps fill the first, the aims share
+/* A phone only has room for three rows of buttons. So when the clumps fill the first, the aims share
    the second with the main button, whose least width leaves room for just them. */
 @media (max-width: 28rem), (max-height: 34rem) {
-  .controls { display: flex; flex-wrap: wrap; gap: 0.25rem; padding: 0.375rem 0.375rem 0.125rem; }
-  .months, [role="status"], .tools { width: 100%; }
+  .controls { display: flex; flex-wrap: wrap; gap: 0.25rem; padding: 0 0.375rem 0.125rem; }
+  .month-shown, [role="status"], .tools { width: 100%; }
+  .month-shown { line-height: 1.3; }
   [role="status"] { padding-inline: 0.25rem; line-height: 1.3; }
   .choices { display: contents; }
   .clumps { display: flex; gap: 0.25rem; min-width: 0; }
@@ -51,4 +58,7 @@
 
 @media (max-width: 28rem) {
   [role="status"] { min-height: 3lh; }
+
+  /* Five buttons only fit in the last row with their icons above their words. */
+  .tools button { flex-direction: column; gap: 0; height: 2.75rem; padding-block: 0; font-size: 0.875rem; line-height: 1.2; }
 }

@@ -8,7 +8,7 @@ pub view Controls() {
   live is_untouched = session.game.turn() == 0 and session.plan.nudges.all(it => it is none)
 
   <section class="controls" aria-label="Your move">
-    <Months/>
+    <MonthShown/>
     <p role="status">{situation()}</p>
     <div class="choices">
       <div class="clumps">
@@ -46,20 +46,18 @@ pub view Controls() {
       <button class="ghost" disabled={session.shown_game.outcome() == :won} on.click={session.ask_for_hint()}>
         <Icon name={icons.lightbulb}/>"Hint"
       </button>
+      <Look turn={session.shown_turn - 1}><Icon name={icons.chevron_left}/>"Earlier"</Look>
+      <Look turn={session.shown_turn + 1}><Icon name={icons.chevron_right}/>"Later"</Look>
     </div>
   </section>
 }
 
-view Months() {
+view MonthShown() {
   live month = session.sky.month.title
 
-  <div class="months" class.ahead={session.is_looking_ahead}>
-    <Look turn={session.shown_turn - 1}><Icon name={icons.chevron_left}/>"Earlier"</Look>
-    <p aria-live="polite">
-      if session.is_looking_ahead { "Looking ahead to {@month}" } else { "It's {@month}" }
-    </p>
-    <Look turn={session.shown_turn + 1}>"Later"<Icon name={icons.chevron_right}/></Look>
-  </div>
+  <p class="month-shown" class.ahead={session.is_looking_ahead} aria-live="polite">
+    if session.is_looking_ahead { "Looking ahead to {@month}" } else { "It's {@month}" }
+  </p>
 }
 
 view Look(turn: Int, children: view()) {
