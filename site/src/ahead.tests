@@ -66,3 +66,14 @@ test "going back, or choosing the sky again, stops looking ahead and keeps the p
   for button in ["Later", "Undo"] { tab.click(button) }
   expect month_shown(tab) == "It's April" and planned(tab) == "outward inward"
 }
+
+test "the help explains planning, and what its keys do" {
+  tab = open_sky(1)
+  for button in ["Later", "How to play"] { tab.click(button) }
+  for words in [
+    "Look ahead, and plan every month.", "struck through in the calendar", "Look a month earlier",
+    "Look a month later", "Return to April",
+  ] {
+    expect tab.has_text(css("dialog"), words)
+  }
+}

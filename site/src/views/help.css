@@ -18,3 +18,5 @@ strong { color: var(--foreground); }
 .crossing { border: 1.5px solid; color: rgb(96 176 255); font-size: 0.85rem; }
 .ring { border: 2.5px dashed var(--friend); }
 .giant { background: repeating-linear-gradient(170deg, rgb(240 184 128) 0 6px, rgb(196 106 62) 6px 10px); }
+.ahead { border: 2px dashed rgb(96 176 255); border-radius: 7px; color: var(--foreground); font-size: 0.85rem; }
+.idle { font-size: 0.8rem; font-style: italic; font-weight: 400; text-decoration: line-through; }

@@ -45,6 +45,20 @@ pub view Help(on.close) {
           "Clumps that end a month on the same stop stick together."
         </p>
       </li>
+      <li>
+        <span class="mark ahead" aria-hidden="true">"May"</span>
+        <p>
+          <strong>"Look ahead, and plan every month. "</strong>
+          "Press a month in the calendar, or Earlier and Later, and aim a clump there. Nothing counts until you return and play the months. Going back keeps your nudges as a plan, and Start over clears it."
+        </p>
+      </li>
+      <li>
+        <span class="mark idle" aria-hidden="true">"inward"</span>
+        <p>
+          <strong>"A planned nudge moves whatever is on its stop. "</strong>
+          "If no dust will be there, it's struck through in the calendar, and that month is a free wait. Pick another clump in that month to clear it."
+        </p>
+      </li>
     </ul>
     <shortcuts.Sheet commands={keys.commands}/>
     <footer><button on.click={on.close()}>"Close"</button></footer>
