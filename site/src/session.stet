@@ -55,9 +55,7 @@ pub live watching: Friend? = if @motion is none { @guest } else { none }
 tested claim @game.puzzle == @level.puzzle
 tested claim @shown_turn == @game.turn() or can_look_at(@shown_turn)
 
-tested claim if @selected is some(place) {
-  @can_plan and @sky.clump_at(place) is not none
-}
+tested claim if @selected is some(place) { @can_plan and @sky.clump_at(place) is not none }
 
 tested claim if @nudge is some(planned) { @selected == planned.from and @sky.allows(planned) }
 

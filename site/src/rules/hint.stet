@@ -76,6 +76,14 @@ pub proof fn the_hints_then_lead_on(game: Game, par: Int) {
   }
 
   no_win_after_a_miss(game, par - game.nudge_count())
+  a_hinted_nudge_is_allowed(game, par)
+}
+
+pub proof fn a_hinted_nudge_is_allowed(game: Game, par: Int) {
+  claim if hint_for(game, par) returns given {
+    if given is some(:play(some(nudge), _)) { game.sky().allows(nudge) }
+  }
+
   prove every later: Game {
     if is_rewound(later, game) and later.moves.get(game.turn()) is some(some(nudge)) {
       game.sky().allows(nudge)
@@ -92,7 +100,7 @@ spec fn leads_to_a_win(game: Game, move: Nudge?, nudges: Int) -> Bool {
 }
 
 // The game can be played on to a win with no more than `par` nudges in all.
-spec fn can_match_par(game: Game, par: Int) -> Bool {
+pub spec fn can_match_par(game: Game, par: Int) -> Bool {
   not cannot_win(game, par - game.nudge_count())
 }
 

@@ -1,6 +1,6 @@
 // A game, and the nudges that are planned for the months that it has still to play.
-import ./game { Game, replayed }
-import ./hint { Hint }
+import ./game { Game, is_par, replayed, the_past_stands }
+import ./hint { Hint, a_hinted_nudge_is_allowed, can_match_par, hint_for }
 import ./sky { Nudge }
 
 // `nudges` has a place for each month before the last night's. It begins with the moves that have
@@ -31,7 +31,7 @@ spec fn Plan.is_followed_by(self, game: Game) -> Bool {
 // The game as the plan would leave it on the last night, even if it would miss an earlier one.
 pub fn Plan.forecast(self) -> Game {
   claim @is_followed_by(result) and result.turn() == @nudges.size
-  claim @game.moves.is_prefix_of(result.moves)
+  claim identical(result.puzzle, @game.puzzle) and @game.moves.is_prefix_of(result.moves)
 
   var game = @game
   for turn in @game.turn()..@nudges.size { game.imagine(@nudges[turn]) }
@@ -40,16 +40,29 @@ pub fn Plan.forecast(self) -> Game {
 
 // The game as it would stand in one month, if the plan were played up to there.
 pub fn Plan.played_to(self, turn: Size) -> Game {
-  claim result.puzzle == @game.puzzle
+  claim identical(result.puzzle, @game.puzzle)
   claim result.moves == @forecast().moves[..min(turn, @nudges.size)]
+  claim @is_followed_by(result)
+  claim if turn == @game.turn() { result == @game }
 
   var game = @forecast()
   game.rewind(turn)
+  prove every month in 0..game.turn() {
+    replayed(game.puzzle.start, game.moves, month)
+      == replayed(game.puzzle.start, @forecast().moves, month)
+  } by {
+    the_past_stands(game, @forecast(), month)
+  }
+
   game
 }
 
 // This leaves out the idle ones.
-pub fn Plan.planned_count(self) -> Int { @forecast().nudge_count() - @game.nudge_count() }
+pub fn Plan.planned_count(self) -> Int {
+  claim result == @forecast().moves[@game.turn()..].count(move => move is not none)
+
+  @forecast().nudge_count() - @game.nudge_count()
+}
 
 // Replaces the nudge that's planned for one month.
 pub fn Plan.set(edit self, turn: Size, nudge: Nudge?) {
@@ -66,19 +79,22 @@ pub fn Plan.set(edit self, turn: Size, nudge: Nudge?) {
 // there's nothing more to do.
 pub fn Plan.adopt(edit self, turn: Size, hint: Hint) {
   require hint is :go_back(_) or @game.turn() <= turn < @nudges.size
-  claim identical(@game, old @game)
-  claim every month, planned in @nudges {
-    planned == match hint {
-      :play(move, _) if month == turn => move
-      :play(none, 0) if month > turn => none
-      else => (old @nudges)[month]
-    }
-  }
+  claim @has_adopted(old self, turn, hint)
 
   :play(move, _) = hint else return
   @set(turn, move)
   if hint is :play(none, 0) {
     for later in turn + 1..@nudges.size { @set(later, none) }
+  }
+}
+
+spec fn Plan.has_adopted(self, before: Plan, turn: Int, hint: Hint) -> Bool {
+  identical(@game, before.game) and every month, planned in @nudges {
+    planned == match hint {
+      :play(move, _) if month == turn => move
+      :play(none, 0) if month > turn => none
+      else => before.nudges[month]
+    }
   }
 }
 
@@ -90,7 +106,8 @@ pub fn Plan.play(edit self) -> Bool {
   claim if result { @game.turn() == (old @game).turn() + 1 }
   claim @nudges[@game.turn()..] == (old @nudges)[@game.turn()..]
 
-  // The forecast begins with the game, so each month turns out as it was foreseen.
+  // A forecast begins with its game. So this month turns out as it was foreseen, and so will the
+  // rest, at the same cost in all.
   claim @forecast() == (old self).forecast()
   claim @game.nudge_count() + @planned_count()
     == (old @game).nudge_count() + (old self).planned_count()
@@ -108,4 +125,56 @@ pub fn Plan.rewind(edit self, turn: Size) {
   claim @nudges == old @nudges and @forecast() == (old self).forecast()
 
   @game.rewind(turn)
+}
+
+// Whatever is planned, and whichever month is shown, the month that a hint leads to has par in
+// reach. Playing and going back change no forecast, so it's the same if they're used to get there.
+pub proof fn a_hint_leaves_par_in_reach_of_a_plan(
+  plan: Plan,
+  next: Plan,
+  shown: Size,
+  hint: Hint,
+  par: Int,
+) {
+  require is_par(plan.game.puzzle, par) and plan.game.turn() <= shown <= plan.nudges.size
+  require hint_for(plan.played_to(shown), par) == hint and next.has_adopted(plan, shown, hint)
+
+  spec reached = next.played_to(if hint is :go_back(turn) { turn } else { shown + 1 })
+  claim if hint is :play(_, _) { reached.turn() == shown + 1 }
+  claim can_match_par(reached, par)
+  claim if reached.outcome() == :won { reached.nudge_count() == par }
+
+  seen = plan.played_to(shown)
+  a_hinted_nudge_is_allowed(seen, par)
+  match hint {
+    :play(move, _) => {
+      prove shown < plan.nudges.size
+      later_plans_change_no_earlier_month(plan, next, seen, reached, shown)
+      prove reached.moves == seen.moves + [move]
+    }
+    :go_back(turn) => {
+      later_plans_change_no_earlier_month(plan, next, seen, reached, turn)
+      prove reached.moves == seen.moves[..turn]
+    }
+  }
+}
+
+// Two plans that are alike up to some month have the same moves and skies up to it.
+proof fn later_plans_change_no_earlier_month(
+  plan: Plan,
+  other: Plan,
+  game: Game,
+  other_game: Game,
+  turn: Size,
+) {
+  require plan.is_followed_by(game) and other.is_followed_by(other_game)
+  require game.puzzle == other_game.puzzle and turn <= min(game.turn(), other_game.turn())
+  require every month in 0..turn { plan.nudges[month] == other.nudges[month] }
+  claim game.moves[..turn] == other_game.moves[..turn]
+  claim replayed(game.puzzle.start, game.moves, turn)
+    == replayed(game.puzzle.start, other_game.moves, turn)
+
+  if turn > 0 {
+    later_plans_change_no_earlier_month(plan, other, game, other_game, turn - 1)
+  }
 }

@@ -43,7 +43,11 @@ pub view Controls() {
       <button class="ghost" disabled={@is_untouched} on.click={session.start_over()}>
         <Icon name={icons.rotate_ccw}/>"Start over"
       </button>
-      <button class="ghost" disabled={session.shown_game.outcome() == :won} on.click={session.ask_for_hint()}>
+      <button
+        class="ghost"
+        disabled={session.shown_game.outcome() == :won}
+        on.click={session.ask_for_hint()}
+      >
         <Icon name={icons.lightbulb}/>"Hint"
       </button>
       <Look turn={session.shown_turn - 1}><Icon name={icons.chevron_left}/>"Earlier"</Look>

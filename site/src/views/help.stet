@@ -56,7 +56,7 @@ pub view Help(on.close) {
         <span class="mark idle" aria-hidden="true">"inward"</span>
         <p>
           <strong>"A planned nudge moves whatever is on its stop. "</strong>
-          "If no dust will be there, it's struck through in the calendar, and that month is a free wait. Pick another clump in that month to clear it."
+          "If no dust will be there, it's struck through in the calendar, and that month is a free wait. Pick a clump in that month to clear it."
         </p>
       </li>
     </ul>
