@@ -76,7 +76,6 @@ pub proof fn the_hints_then_lead_on(game: Game, par: Int) {
   }
 
   no_win_after_a_miss(game, par - game.nudge_count())
-  a_hinted_nudge_is_allowed(game, par)
 }
 
 pub proof fn a_hinted_nudge_is_allowed(game: Game, par: Int) {

@@ -50,8 +50,6 @@ pub fn Plan.played_to(self, turn: Size) -> Game {
   prove every month in 0..game.turn() {
     replayed(game.puzzle.start, game.moves, month)
       == replayed(game.puzzle.start, @forecast().moves, month)
-  } by {
-    the_past_stands(game, @forecast(), month)
   }
 
   game
