@@ -1,4 +1,5 @@
 // Looking at the months that are still to come.
+import random
 import test_tabs { css }
 import ./playing {
   choose_sky, go_on, month_shown, open_sky, picked, plan_first_nudge, plan_in, planned, score,
@@ -65,6 +66,27 @@ test "going back, or choosing the sky again, stops looking ahead and keeps the p
   expect month_shown(tab) == "It's May"
   for button in ["Later", "Undo"] { tab.click(button) }
   expect month_shown(tab) == "It's April" and planned(tab) == "outward inward"
+}
+
+// The session's own claims are checked after each of these keys too.
+test "no run of looking, planning and hints changes the months played, the nudges made or the stars" {
+  set_time_limit(180s)
+  tab = open_sky(9)
+  for key in "h n h n escape".words() { tab.press(key) }
+  progress = tab.stored(:local, "progress")
+  keys = "] ] ] [ [ left right i o h".words().list()
+  var rng = random.new(each(1, 2)), plans = Set<Text>()
+  for _ in 0..60 {
+    tab.press(keys[rng.below(keys.size)])
+    expect this_month(tab) == "Jun" and score(tab).starts_with("2 nudges")
+    plans.add(planned(tab))
+  }
+
+  expect plans.size > 2
+  before = (planned(tab), score(tab), standings(tab))
+  tab.reload()
+  expect this_month(tab) == "Jun" and (planned(tab), score(tab), standings(tab)) == before
+  expect tab.stored(:local, "progress") == progress
 }
 
 test "the help explains planning, and what its keys do" {
