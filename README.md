@@ -74,12 +74,15 @@ These hold for every sky and every game, whenever the code's calls return. A mon
 - No split, merge or month changes the total grains, at any point in a game.
 - On the outer tracks, no dust goes by the giant without being flung, even as it's nudged. None is flung that the giant doesn't come within half a stop of, or that's on an inner track.
 - A flung clump of up to 3 grains lands whole, two tracks inward. A larger one becomes two that differ by at most a grain: the larger lands two tracks inward, and the lesser on the other inner track. Each lands on the stop nearest to where the clump had got.
-- Each sky of a game is the one before it after that month's move, and a forecast is what waiting would bring. Going back drops just the later moves, and changes no earlier sky. Each month that wasn't a wait counts as one nudge.
+- Each sky of a game is the one before it after that month's move, and a forecast is what waiting would bring. Going back takes back just the later moves, and changes no earlier sky. Each month that wasn't a wait counts as one nudge.
 - A game is won just when all three nights have come with showers that are strong enough. It's missed just when one has come without, and it names the first. A move is refused just when the game is over or the sky doesn't allow its nudge.
 - No sky can be won in fewer nudges than its par, and that includes every made-up one. The solver is proved to miss no win. For the twelve charted skies, the compiler runs that solver, and the proof fails unless it finds just their pars.
 - There's a hint just when the game isn't won. While par can be matched, it's a move that's allowed, which starts a win in exactly par, and it says how many nudges are left. Otherwise it names the latest month from which par can be matched. Doing what a hint says always leaves par in reach, so following the hints wins in exactly par.
+- A plan's forecast begins with the moves that were made. After those, each month has its planned nudge if that month's sky allows it, and is otherwise a wait. The planned count is the nudges among those. The game that's shown for a month is that forecast, up to that month.
+- Playing a month of a plan is refused just when the game is over. It changes neither the forecast nor the total of nudges made and planned, so a plan plays out as it was shown, at the cost that was counted. Going back changes neither the forecast nor any month's nudge.
+- Planning a month changes no other month's nudge, and nothing in the game. Nor does a hint, except that "Just wait" clears the later months. Whatever is planned and whichever month is shown, the month that a hint leads to has par in reach, and a win there is in exactly par.
 - A win earns three stars in par, two in up to two nudges more, and otherwise one. Recording it never lowers any sky's stars.
-- Saving a game keeps all of its moves, or none once it's won, and changes no other sky's. Resuming plays those moves in order, and only stops short where the game is over or a nudge isn't allowed.
+- Saving a game keeps all of its moves and its plan, or neither once it's won, and changes no other sky's. Saving a plan alone changes no saved move, and is skipped just when the saved game has other moves. Resuming plays the moves in order, and only stops short where the game is over or a nudge isn't allowed. Each later month then has its saved nudge.
 - The grains that are worked out for a landing are all those that the giant will fling to that stop.
 - Painting a clump or a landing labels it with the grains that it was given. Giving it the right ones, in the right place, is only tested.
 
@@ -89,18 +92,19 @@ That the solver's moves win, and so a hint's, is checked on every call. So is th
 
 ## What's only tested
 
-- The numbers in the table above, the crossings' stops, and the bearings by which the giant meets dust. The proofs take those as given. rules/model.tests has the rules again, in code of its own. It's compared with the game on every stop and nudge, wherever the giant is, and on random games. Trying every move in it gives the pars of the first 40 skies.
+- The numbers in the table above, the crossings' stops, and the bearings by which the giant meets dust. The proofs take those as given. rules/model.tests has the rules again, in code of its own. It's compared with the game on every stop and nudge, wherever the giant is, and on random games and plans. Trying every move in it gives the pars of the first 40 skies.
 - That a sky's number always gives the same puzzle, which saved stars and games rely on. The start, nights and par of skies 1 to 40 are written out in rules/levels.tests.
-- That the solver and the making up of a sky finish, and pass those checks. Hints are followed to a win in par on the charted skies, after each single nudge off the best line, and after random games in which the model says how far to go back.
+- That the solver and the making up of a sky finish, and pass those checks. Hints are followed to a win in par on the charted skies, after each single nudge off the best line, after random games in which the model says how far to go back, and from any month of random plans.
 - That dust arrives whole and on time just when it's in a ring, of all the dust on that ring's track.
 - The chart's layout. The crossings are where the drawn tracks cross. The clumps' numbers, the arrows and the landings are tested for every plan along the best lines of the first 40 skies, where no number is covered. Nor is one in random crowds of up to six clumps. A drag aims its clump at the track where it ends, from every stop.
 - That nothing covers a promised month, and no ring runs through a month, a number or a track's name, on those same best lines and in random crowds round a crossing. The canvas is read back for whole rings along three skies' best lines.
-- That a phone shows all that a move needs, at 375 by 667 and 844 by 390, with from one clump to eight.
-- That the page saves each change to a game, that the saved text reads back, and that one tab's saves leave the stars and other skies' games that another has saved.
-- The rest of the page, including that it passes the rules the right game and par. Tests in Chromium play it by mouse, touch and keys, and read back its words and the canvases' pixels, with the digits and arrowheads of one position. After each of their events, they check that the plan is legal, the hint is up to date, the chart is never left part way through a month, and a friend only sees a shower that keeps their promise.
+- That a phone shows all that a move needs, at 375 by 667 and 844 by 390, with from one clump to eight, and that sky 12's plan is laid out there with nothing moving.
+- That the page saves each change to a game or a plan, that the saved text reads back, as does a save from before there were plans, and that one tab's saves leave the stars and other skies' games that another has saved.
+- That the page shows the month that was asked for, and that its looking and planning play no month and change no stars.
+- The rest of the page, including that it passes the rules the right game and par. Tests in Chromium play it by mouse, touch and keys, and read back its words and the canvases' pixels, with the digits and arrowheads of one position. After each of their events, they check that the month shown can be looked at, the nudge shown is legal, the hint is up to date, the chart is never left part way through a month, and a friend only sees a shower that keeps their promise.
 
 ## The code
 
-In site/src, rules/ has no vars or views, picture/ lays out the chart's marks and signs, and paints the canvases, session.stet holds the game that's being played, and views/ has the markup.
+In site/src, rules/ has no vars or views, picture/ lays out the chart's marks and signs, and paints the canvases, session.stet holds the game that's being played, its plan and the month that's shown, and views/ has the markup.
 
-The page uses Stet's look, icons, dialogs and shortcuts. It leaves out extra/undo, since a game is its list of moves and going back only shortens that. It leaves out toasts, since a message here has to stay while you think, and tooltips, since a finger can't hover.
+The page uses Stet's look, icons, dialogs and shortcuts. It leaves out extra/undo, since a game is its list of moves and going back only shortens that, which leaves them in the plan. It leaves out tabs for the calendar, since the arrow keys pick clumps, and pressing a past month takes moves back. It leaves out toasts, since a message here has to stay while you think, and tooltips, since a finger can't hover.
