@@ -2,7 +2,7 @@
 
 You've promised three friends a meteor shower, each on a particular night. Nudge clumps of comet dust between four tracks round the sun, so that Earth runs through enough of it on all three. Each promise that you keep plays out in the night sky. There are twelve charted puzzles, called skies, and then as many made-up ones as you like.
 
-Drag a clump to a touching track, see what the calendar forecasts, and go on to the next month. Or look ahead, and plan every month's nudge before you play any. Dust in a dashed ring is on course for the night of that color. The fewest nudges that can win is the sky's par, which earns three stars. Undo and hints are free, hints aim for par, and the **?** button has the rules and the keys. The browser remembers your stars, which sky you're on, and your moves and plan on each sky until you win it.
+Drag a clump to a touching track, see what the calendar forecasts, and go on to the next month. Or look ahead, plan every month's nudge before you play any, and play to the month that you're looking at in one press. Dust in a dashed ring is on course for the night of that color. The fewest nudges that can win is the sky's par, which earns three stars. Undo and hints are free, hints aim for par, and the **?** button has the rules and the keys. The browser remembers your stars, which sky you're on, and your moves and plan on each sky until you win it.
 
     stet run --watch    # serves it at http://127.0.0.1:8080
     stet test           # needs Node 22.15 or later, and Chromium
@@ -45,7 +45,7 @@ In each month one clump may be nudged, then everything advances, then the giant 
 - Each month but the last night's holds one planned nudge, which is a stop and a direction. It's shown picked and aimed, and picking another clump, or none, clears it.
 - A planned nudge moves whatever clump is then on its stop. If there's none, it's idle: the month is a wait, and the nudge isn't counted. It's kept until its month is played, and works again if dust returns.
 - The calendar, the promises, the score and the sentence about the next night forecast the whole plan. In the calendar, a nudge that's made is a dot, a planned one is its direction, and an idle one is struck through.
-- Months are played one at a time, each with its planned nudge. Only nudges that are made count for stars.
+- Months are played in order, each with its planned nudge. Only nudges that are made count for stars.
 - Going back turns the nudges that it takes back into planned ones, and keeps the rest of the plan. Start over clears the plan.
 - A hint is about the month shown, as if the plan had been played up to it, and is off where the plan has won. One to nudge or wait replaces that month's planned nudge, and "Just wait" clears the later ones too. One to go back changes nothing.
 - The plan is saved with the sky's moves until it's won, and a sky opens on its present month.
@@ -63,6 +63,24 @@ The ticket for planning left these open:
 - Pressing empty space on the chart picks none, so it clears an idle nudge too.
 - The sentence counts the months to a night from the month shown. From that night on, it says which month to plan before.
 - Looking ahead while a month plays out cuts that short. If the month kept a promise, its shower is still shown.
+
+### Playing to the month shown
+
+- While you look ahead, "Play to May" is beside the main button, and its key is P. At other times there's no such button, and P does nothing.
+- It plays the months from this one up to the one shown, at once and without their motion. Each has its planned nudge, and the idle ones are dropped. The shown month's own nudge and the later ones stay planned. Undo still takes back one month at a time.
+- It pauses on each night whose promise is kept, and closing that shower carries on. The game is saved as far as that night, so a reload opens there, with the rest still planned, and plays no more.
+- On a phone, only the main button changes its size or place to make room for it.
+
+These must always hold:
+
+- One press never plays beyond the month that the button named.
+- Each promise that's kept on the way is shown once, in order, with its own friend, date and grains.
+
+Its ticket left these open:
+
+- A night that's missed on the way stops the game there, as any miss does, with the rest still planned. Going back from it doesn't carry on.
+- Every way of closing a shower carries on, Escape too, and its button still reads "Back to the chart".
+- The help lists P whether or not you're looking ahead.
 
 ## What's proved
 
