@@ -230,7 +230,42 @@ fn Diary.is_over(self) -> Bool {
   })
 }
 
-type Planning = aim(month: u8, choice: u8) | clear(month: u8) | play | go_back(month: u8)
+// Plays every month before `turn`, unless the game ends first. Each promise that's kept on the way
+// is listed with its night's turn and shower.
+fn Diary.play_to(edit self, turn: Int) -> List<(Int, Int, Int)> {
+  (now, months) = (@made.size, @months())
+  while @made.size < turn and not @is_over() {
+    _ = @planned.swap_remove(@made.size)
+    @made.push(months[@made.size].1)
+  }
+
+  var kept = List<(Int, Int, Int)>()
+  for index, night in @goal.nights {
+    grains = months[night.turn].0.shower()
+    if now < night.turn <= @made.size and grains >= night.grains {
+      kept.push((index, night.turn, grains))
+    }
+  }
+
+  kept
+}
+
+type Planning =
+  | aim(month: u8, choice: u8)
+  | clear(month: u8)
+  | play
+  | play_to(month: u8)
+  | go_back(month: u8)
+
+// Carries on from each shower, as the page does.
+fn showers_on_the_way(edit plan: Plan, turn: Size) -> List<(Int, Int, Int)> {
+  var seen = List<(Int, Int, Int)>()
+  while plan.game.turn() < turn and plan.play_toward(turn) is some(index) {
+    seen.push((index, plan.game.turn(), plan.game.sky().shower()))
+  }
+
+  seen
+}
 
 fn Diary.take_step(edit self, edit plan: Plan, step: Planning) {
   (now, months) = (@made.size, @months())
@@ -253,6 +288,10 @@ fn Diary.take_step(edit self, edit plan: Plan, step: Planning) {
       if @is_over() { return }
       @made.push(months[now].1)
       _ = @planned.swap_remove(now)
+    }
+    :play_to(month) => if not @is_over() {
+      turn = now + 1 + Int(month) % months_left
+      expect showers_on_the_way(edit plan, turn) == @play_to(turn)
     }
     :go_back(month) => {
       turn = Int(month) % (now + 1)
@@ -282,6 +321,30 @@ test "a plan has the model's nudges, skies and score, however it's changed, play
       expect model_of(forecast.sky_on(turn)) == model
       expect plan.nudge_on(turn) == diary.planned.get(turn).map(nudge_of)
     }
+  }
+}
+
+// A random plan seldom keeps a promise, so this one is a win in par with at most one nudge cleared.
+test "playing from any month to any other shows the model's showers, and stops where it does" (
+  number: u8,
+  cleared: u8?,
+  months: (u8, u8),
+) {
+  set_time_limit(120s)
+  level = levels.charted[Int(number) % levels.charted.size]
+  var plan = Plan(Game(level.puzzle)), diary = Diary { goal: level.puzzle }
+  for turn in 0..level.puzzle.last_turn() {
+    if hint_for(plan.played_to(turn), level.par) is some(:play(some(nudge), _)) {
+      plan.set(turn, nudge)
+      diary.planned[turn] = diary.months()[turn].0.bumps().first_where(it => nudge_of(it) == nudge)
+        else panic("the model allows a hint's nudge")
+    }
+  }
+
+  if cleared is some(month) { diary.take_step(edit plan, :clear(month)) }
+  for month in [months.0, months.1] {
+    diary.take_step(edit plan, :play_to(month))
+    expect plan.game.moves == diary.made.map(bump => bump.map(nudge_of))
   }
 }
 

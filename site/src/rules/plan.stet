@@ -117,6 +117,41 @@ pub fn Plan.play(edit self) -> Bool {
   true
 }
 
+// Plays the months up to `turn`, but stops at the first promised night on the way. Returns which
+// night that is, if its promise was kept.
+pub fn Plan.play_toward(edit self, turn: Size) -> Int? {
+  require @game.outcome() == :playing and @game.turn() < turn
+  spec start = (old @game).turn()
+
+  // It never goes beyond the month that was asked for, nor past a night, and only a night stops it
+  // short. So asking again from each night comes to every one of them once, in order.
+  claim start < @game.turn() <= turn
+  claim every night in @game.puzzle.nights { not (start < night.turn < @game.turn()) }
+  claim @game.turn() == turn or any night in @game.puzzle.nights { night.turn == @game.turn() }
+  claim every index: Int {
+    (result == index)
+      == (0 <= index < 3 and {
+        night = @game.puzzle.nights[index]
+        night.turn == @game.turn() and @game.sky().shower() >= night.grains
+      })
+  }
+
+  // The months turn out as they were foreseen, and the rest are still planned.
+  claim @game == (old self).played_to(@game.turn())
+  claim @nudges[@game.turn()..] == (old @nudges)[@game.turn()..]
+  claim @forecast() == (old self).forecast()
+
+  while @play() {
+    if @game.puzzle.night_on(@game.turn()) is some(index) {
+      return if @game.outcome() is :missed(_) { none } else { index }
+    }
+
+    if @game.turn() == turn { break }
+  }
+
+  none
+}
+
 // Takes back every move that was made from `turn` on, and leaves its nudge planned.
 pub fn Plan.rewind(edit self, turn: Size) {
   claim @game.moves == (old @game.moves)[..min(turn, old @game.moves.size)]

@@ -47,6 +47,24 @@ test "going back plans the nudges that were made, but not an idle one whose mont
   expect plan.game.nudge_count() == 0 and plan.planned_count() == 1
 }
 
+test "playing toward a month stops there, or at each night on the way" {
+  var plan = storm_plan()
+  expect plan.play_toward(4) is none and plan.game.turn() == 4
+  expect plan.game.nudge_count() == 1 and plan.planned_count() == 4
+  for index, night in [5, 6, 10] {
+    expect plan.play_toward(10) == index and plan.game.turn() == night
+  }
+
+  expect plan.game == storm_plan().forecast()
+}
+
+test "playing toward a month stops at a missed night, which isn't given as kept" {
+  var plan = storm_plan()
+  plan.set(2, none)
+  expect plan.play_toward(10) is none and plan.game.turn() == 5
+  expect plan.game.outcome() == :missed(0) and plan.planned_count() == 3
+}
+
 test "a hint replaces its own month's nudge, and only the last wait clears the later ones" {
   var plan = storm_plan()
   plan.adopt(3, :go_back(1))
