@@ -19,7 +19,8 @@ view Page() {
     <Board/>
     <Controls/>
     <Calendar/>
-    if session.watching is some(guest) { <NightView guest={guest}/> }
+    // One shower can follow straight on from another, and each paints its own scenery.
+    if session.watching is some(guest) { <NightView key={guest} guest={guest}/> }
   </main>
 }
 

@@ -9,6 +9,7 @@ pub type Shortcut =
   | earlier
   | later
   | go_on
+  | play_to
   | undo
   | hint
 
@@ -26,6 +27,7 @@ pub live commands: List<Command<Shortcut>> = [
   Command { id: :earlier, label: "Look a month earlier", keys: "[" },
   Command { id: :later, label: "Look a month later", keys: "]" },
   Command { id: :go_on, label: @go_on_label, keys: "n" },
+  Command { id: :play_to, label: "Play to the month shown", keys: "p" },
   Command { id: :undo, label: "Undo", keys: "u" },
   Command { id: :hint, label: "Hint", keys: "h" },
 ]
@@ -42,6 +44,7 @@ pub fn press(event: KeyEvent) {
     :earlier => session.look_at(session.shown_turn - 1)
     :later => session.look_at(session.shown_turn + 1)
     :go_on => session.go_on()
+    :play_to => session.play_to_month_shown()
     :undo => session.undo()
     :hint => session.ask_for_hint()
   }

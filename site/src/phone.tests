@@ -1,6 +1,6 @@
 // What a player can see at one time on a phone, which is held upright or on its side.
 import test_tabs { BoundingBox, BrowserTab, css, open_blank_tab }
-import ./playing { go_on, month_shown, open_game, score, status, storm }
+import ./playing { go_on, month_shown, open_game, plan_in, score, status, storm }
 
 with test_tabs
 
@@ -46,6 +46,8 @@ fn expect_all_in_view(tab: BrowserTab, phone: Phone) {
   expect tab.bounding_box(css("#chart")).width >= phone.chart
   expect not tab.overflows_horizontally(css("html"))
   expect not tab.overflows_horizontally(css(".controls .primary"))
+  expect not tab.overflows_horizontally(css(".onward"))
+  if tab.is_visible(css("#play-to")) { expect not tab.overflows_horizontally(css("#play-to")) }
 
   // No two of them overlap, and each button is as large as it is on a desktop.
   boxes = tab.bounding_boxes(css("#chart, .promises, .controls :is(p, button)"))
@@ -97,6 +99,30 @@ test "a whole plan is laid out with no more scrolling, and nothing moves meanwhi
   expect score(tab) == "0 nudges + 5 planned · par 5"
 }
 
+test "Play to September fits beside Return to February, and moves no other button" {
+  set_time_limit(120s)
+  phone = each(Phone.all)
+  tab = open_on(phone, each(false, true), 12)
+  for (month, clump, direction) in storm { plan_in(tab, month, clump, direction) }
+  tab.reload()
+  tab.scroll_by(css(".tools"), 0.0, -1000.0)
+  expect_all_in_view(tab, phone)
+  fixed = css("#chart, .promises, .month-shown, [role=status], .aims button, .tools button")
+  at_first = tab.bounding_boxes(fixed)
+  for _ in 0..7 {
+    tab.click("Later")
+    expect tab.bounding_boxes(fixed) == at_first
+  }
+
+  expect_all_in_view(tab, phone)
+  expect_side_by_side(tab, "Return to February", "Play to September")
+}
+
+fn expect_side_by_side(tab: BrowserTab, first: Str, second: Str) {
+  (left, right) = (tab.bounding_box(first), tab.bounding_box(second))
+  expect left.y == right.y and left.x + left.width < right.x
+}
+
 // Each of these splits a clump or sets one up, until there are eight.
 const crowding = [
   ("7 at Slow stop 16", "Inward"),
@@ -127,8 +153,17 @@ test "it all stays in view, and the buttons stay put, as the dust is split up" {
 
   expect tab.count(css(".clump")) == 8
   expect_all_in_view(tab, phone)
+  others = css(".choices button")
+  crowd = tab.bounding_boxes(others)
   tab.click("Later")
   expect_all_in_view(tab, phone)
+  expect tab.bounding_box(css(".tools")) == before and tab.bounding_boxes(others) == crowd
+
+  // The longest names have to fit in the least room.
+  for button in ["Undo", "Later", "Later"] { tab.click(button) }
+  expect_all_in_view(tab, phone)
+  expect_side_by_side(tab, "Return to September", "Play to November")
+  expect tab.is_visible(css("#advance svg")) == (phone == :sideways)
   expect tab.bounding_box(css(".tools")) == before
 }
 

@@ -77,6 +77,10 @@ pub fn plan_in(tab: BrowserTab, month: Str, clump: Str, direction: Str) {
   for button in ["Look at {month}", "Clump of {clump}", direction] { tab.click(button) }
 }
 
+pub fn play_to(tab: BrowserTab, month: Str) {
+  for button in ["Look at {month}", "Play to {month}"] { tab.click(button) }
+}
+
 // A win in par on sky 12.
 pub const storm = [
   ("April", "12 at Brisk stop 7", "Inward"),

@@ -51,6 +51,10 @@ pub var motion: Motion? = none
 pub var guest: Friend? = none
 pub live watching: Friend? = if @motion is none { @guest } else { none }
 
+// The month to carry on towards once that shower is closed. It isn't saved, so a reload plays no
+// more.
+var destination: Size? = none
+
 // The page's tests check these after every event.
 tested claim @game.puzzle == @level.puzzle
 tested claim @shown_turn == @game.turn() or can_look_at(@shown_turn)
@@ -67,6 +71,11 @@ tested claim @hint is none or @hint == hint_for(@shown_game, @level.par)
 tested claim if @guest is some(friend) {
   night = @game.puzzle.nights[Int(friend)]
   night.turn == @game.turn() and @game.sky().shower() >= night.grains
+}
+
+// Only a shower holds up the months that were asked for, so nothing else can set them going again.
+tested claim if @destination is some(turn) {
+  @watching is not none and @outcome == :playing and @game.turn() < turn
 }
 
 // The chart and the night sky both wait for the motion, so it's never left with nothing to end it.
@@ -131,16 +140,22 @@ pub fn go_on() {
 }
 
 fn advance() {
+  if @guest is not none or @outcome != :playing { return }
   month = Motion(@sky, @nudge)
-  if @guest is not none or not @plan.play() { return }
-  show_month(@game.turn())
-  if @outcome is not :missed(_) {
-    @guest = @game.puzzle.night_on(@game.turn()).map(index => Friend.all[index])
-  }
+  play_toward(@game.turn() + 1)
+  play_out(month)
+}
 
+pub fn play_to_month_shown() {
+  if @is_looking_ahead and @guest is none { play_toward(@shown_turn) }
+}
+
+fn play_toward(turn: Size) {
+  @guest = @plan.play_toward(turn).map(index => Friend.all[index])
+  @destination = if @guest is not none and @game.turn() < turn { turn } else { none }
+  show_month(@game.turn())
   if @outcome == :won { save_win() }
   save_game()
-  play_out(month)
 }
 
 fn save_win() {
@@ -158,7 +173,10 @@ fn save_plan() {
   @saved_games.change(it => it.keep_plan(number, current))
 }
 
-pub fn stop_watching() { @guest = none }
+pub fn stop_watching() {
+  @guest = none
+  if @destination is some(turn) { play_toward(turn) }
+}
 
 action play_out(month: Motion) {
   restart if running
@@ -192,6 +210,7 @@ fn show_month(turn: Size) {
 fn settle() {
   stop_motion()
   @guest = none
+  @destination = none
   show_month(@game.turn())
 }
 

@@ -31,7 +31,10 @@
 .choices button[aria-pressed="true"] { background: var(--foreground); color: var(--background); }
 .clump { width: 2.4rem; padding: 0; border-radius: 50%; font-weight: 700; }
 
-.primary { height: 2.9rem; font-size: 1rem; font-weight: 600; }
+.onward { display: flex; gap: 0.35rem; }
+.onward button { flex: 1; height: 2.9rem; font-size: 1rem; font-weight: 600; }
+#play-to { border: 1px solid var(--primary); background: transparent; color: var(--primary); }
+#play-to:hover { background: var(--accent); }
 
 /* A phone only has room for three rows of buttons. So when the clumps fill the first, the aims share
    the second with the main button, whose least width leaves room for just them. */
@@ -44,8 +47,9 @@
   .clumps { display: flex; gap: 0.25rem; min-width: 0; }
   .clump { flex: 0 1 auto; min-width: 0; }
 
-  .primary {
-    flex: 1 1 calc(100% - 12rem);
+  .onward { flex: 1 1 calc(100% - 12rem); gap: 0.25rem; }
+
+  .onward button {
     gap: 0.25rem;
     height: auto;
     min-height: 2.9rem;
@@ -53,6 +57,15 @@
     font-size: 0.9375rem;
     line-height: 1.15;
     white-space: normal;
+  }
+
+  /* "Play to" takes its room from the main button alone. Beside the aims, each has just enough for
+     the longest month's name. */
+  .onward:has(#play-to) { container-type: inline-size; min-width: 9rem; }
+
+  @container (max-width: 14rem) {
+    .onward button { padding: 0; font-size: 0.8125rem; }
+    .back { display: none; }
   }
 }
 

@@ -31,11 +31,18 @@ pub view Controls() {
         <Aim direction={:outward}>"Outward"</Aim>
       </div>
     </div>
-    if session.outcome == :won and session.guest is none {
-      <button class="primary" autofocus on.click={session.open_next_level()}>"Next sky"</button>
-    } else {
-      <Advance/>
-    }
+    <div class="onward">
+      if session.outcome == :won and session.guest is none {
+        <button class="primary" autofocus on.click={session.open_next_level()}>"Next sky"</button>
+      } else {
+        <Advance/>
+      }
+      if session.is_looking_ahead {
+        <button id="play-to" on.click={session.play_to_month_shown()}>
+          "Play to {session.sky.month.title}"
+        </button>
+      }
+    </div>
     <div class="tools">
       <button class="ghost" disabled={session.game.turn() == 0} on.click={session.undo()}>
         <Icon name={icons.undo_2}/>"Undo"
@@ -90,7 +97,7 @@ view Advance() {
     on.click={session.go_on()}
   >
     if session.is_looking_ahead {
-      <Icon name={icons.arrow_left}/>
+      <Icon class="back" name={icons.arrow_left}/>
       "Return to {session.game.sky().month.title}"
     } else {
       if session.nudge is none {
