@@ -1,8 +1,8 @@
 // Playing to the month that's shown, in one press.
 import test_tabs { BrowserTab, css, wait }
 import ./playing {
-  month_shown, nudge, open_sky, open_storm_plan, picked, plan_in, planned, play_to, score,
-  standings, this_month,
+  month_shown, nudge, open_game, open_sky, open_storm_plan, picked, plan_first_nudge, plan_in,
+  planned, play_to, score, standings, status, this_month,
 }
 
 with test_tabs
@@ -126,4 +126,83 @@ test "a shower in the month that was asked for is shown, and closing it plays no
   close_shower(tab)
   expect shower(tab) is none and month_shown(tab) == "It's July"
   expect score(tab) == "3 nudges · par 3"
+}
+
+test "a missed night stops it, and going back doesn't carry on" {
+  set_time_limit(120s)
+  tab = open_storm_plan()
+  for button in ["Look at July", "Clump of 16 at Brisk stop 3"] { tab.click(button) }
+  play_to(tab, "December")
+  expect shower(tab) == miras_storm
+  close_shower(tab)
+  expect shower(tab) is none and month_shown(tab) == "It's August"
+  expect status(tab).starts_with("Theo was promised 8 grains, and none fell.")
+  expect standings(tab)[..2] == ["Kept", "Missed"] and planned(tab) == "outward inward"
+  tab.press("p")
+  expect month_shown(tab) == "It's August" and not tab.is_visible(css("#play-to"))
+  for button in ["Go back to June", "Nudge, and go on to July"] { tab.click(button) }
+  close_shower(tab)
+  expect month_shown(tab) == "It's July"
+}
+
+test "the night that it sets out from isn't shown again" {
+  set_time_limit(120s)
+  tab = open_storm_plan()
+  play_to(tab, "July")
+  close_shower(tab)
+  play_to(tab, "September")
+  expect shower(tab) == theos_storm
+  close_shower(tab)
+  expect shower(tab) is none and month_shown(tab) == "It's September"
+}
+
+test "no key skips a shower on the way, or changes where it's going" {
+  set_time_limit(120s)
+  tab = open_storm_plan()
+  play_to(tab, "September")
+  for expected in [miras_storm, theos_storm] {
+    for key in "] ] p n u h".words() { tab.press(key) }
+    expect shower(tab) == expected
+    close_shower(tab)
+  }
+
+  expect month_shown(tab) == "It's September" and score(tab) == "3 nudges + 2 planned · par 5"
+}
+
+test "holding down a key plays no further than the month that the button named" {
+  set_time_limit(120s)
+  (tab, key) = (open_sky(12), each("p", "enter"))
+  tab.click("Look at April")
+  tab.focus("Play to April")
+  tab.key_down(key)
+  for _ in 0..3 { tab.key_repeat(key) }
+  tab.key_up(key)
+  expect month_shown(tab) == "It's April"
+  tab.press("u")
+  expect month_shown(tab) == "It's March"
+}
+
+test "P doesn't skip a shower that looking ahead has brought on early" {
+  set_time_limit(120s)
+  tab = open_game()
+  plan_first_nudge(tab)
+  for key in ["n", "]", "p"] { tab.press(key) }
+  expect shower(tab) == "Mira: The Eta Aquariids, May 6. Earth runs through 3 grains of comet dust."
+  close_shower(tab)
+  expect month_shown(tab) == "Looking ahead to June" and this_month(tab) == "May"
+}
+
+test "two tabs that are both on their way each see their own showers, and stop at their own month" {
+  set_time_limit(180s)
+  (first, second) = (open_storm_plan(), open_sky(12))
+  play_to(first, "October")
+  play_to(second, "August")
+  for expected in [miras_storm, theos_storm] {
+    for tab in [first, second] {
+      expect shower(tab) == expected
+      close_shower(tab)
+    }
+  }
+
+  expect month_shown(first) == "It's October" and month_shown(second) == "It's August"
 }

@@ -257,6 +257,15 @@ test "looking ahead shows that month's dust, giant and rings, and returning puts
   expect not has_ring(tab, stop_point(:brisk, 13), :mira)
 }
 
+test "playing to a later month needs no plan, and puts the chart there without any motion" {
+  set_time_limit(120s)
+  tab = open_game()
+  choose_sky(tab, 12)
+  for button in ["Look at May", "Play to May"] { tab.click(button) }
+  expect stops_with_dust(tab) == ["swift 8", "brisk 9"] and has_giant(tab, 17)
+  expect tab.is_visible("It's May") and tab.is_visible("0 nudges · par 5")
+}
+
 test "a later month is planned on the chart, but not the last night's" {
   set_time_limit(120s)
   tab = open_sky(1)
