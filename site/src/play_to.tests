@@ -206,3 +206,14 @@ test "two tabs that are both on their way each see their own showers, and stop a
 
   expect month_shown(first) == "It's October" and month_shown(second) == "It's August"
 }
+
+test "the help explains the button and lists its key, which does nothing while it's open" {
+  (tab, looks_ahead) = (open_sky(12), each(false, true))
+  if looks_ahead { tab.click("Later") }
+  tab.click("How to play")
+  expect tab.has_text(css("dialog"), "“Play to May” plays every month before it")
+  expect tab.is_visible("Play to the month shown") and tab.texts(css("dialog kbd")).has("P")
+  tab.press("p")
+  tab.click("Close")
+  expect this_month(tab) == "Feb"
+}

@@ -49,7 +49,14 @@ pub view Help(on.close) {
         <span class="mark ahead" aria-hidden="true">"May"</span>
         <p>
           <strong>"Look ahead, and plan every month. "</strong>
-          "Press a month in the calendar, or Earlier and Later, and aim a clump there. Nothing counts until you return and play the months. Going back keeps your nudges as a plan, and Start over clears it."
+          "Press a month in the calendar, or Earlier and Later, and aim a clump there. Nothing counts until you play the months. Going back keeps your nudges as a plan, and Start over clears it."
+        </p>
+      </li>
+      <li>
+        <span class="mark ahead" aria-hidden="true">"P"</span>
+        <p>
+          <strong>"Play to the month that you're looking at. "</strong>
+          "While you look ahead to May, “Play to May” plays every month before it, with your planned nudges. It pauses for each friend's shower, and stops if you miss a night."
         </p>
       </li>
       <li>
