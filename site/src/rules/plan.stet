@@ -139,7 +139,7 @@ pub fn Plan.play_toward(edit self, turn: Size) -> Int? {
   // The months turn out as they were foreseen, and the rest are still planned.
   claim @game == (old self).played_to(@game.turn())
   claim @nudges[@game.turn()..] == (old @nudges)[@game.turn()..]
-  claim @forecast() == (old self).forecast()
+  claim @forecast().moves == (old self).forecast().moves and @game.puzzle == (old @game).puzzle
 
   while @play() {
     if @game.puzzle.night_on(@game.turn()) is some(index) {
