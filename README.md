@@ -69,7 +69,7 @@ The ticket for planning left these open:
 - While you look ahead, "Play to May" is beside the main button, and its key is P. At other times there's no such button, and P does nothing.
 - It plays the months from this one up to the one shown, at once and without their motion. Each has its planned nudge, and the idle ones are dropped. The shown month's own nudge and the later ones stay planned. Undo still takes back one month at a time.
 - It pauses on each night whose promise is kept, and closing that shower carries on. The game is saved as far as that night, so a reload opens there, with the rest still planned, and plays no more.
-- On a phone, only the main button changes its size or place to make room for it.
+- On a phone, only the main button changes its size or place to make room for it. When the two share a row with Inward and Outward on an upright phone, their words are smaller and the arrow is left out.
 
 These must always hold:
 
@@ -98,6 +98,7 @@ These hold for every sky and every game, whenever the code's calls return. A mon
 - There's a hint just when the game isn't won. While par can be matched, it's a move that's allowed, which starts a win in exactly par, and it says how many nudges are left. Otherwise it names the latest month from which par can be matched. Doing what a hint says always leaves par in reach, so following the hints wins in exactly par.
 - A plan's forecast begins with the moves that were made. After those, each month has its planned nudge if that month's sky allows it, and is otherwise a wait. The planned count is the nudges among those. The game that's shown for a month is that forecast, up to that month.
 - Playing a month of a plan is refused just when the game is over. It changes neither the forecast nor the total of nudges made and planned, so a plan plays out as it was shown, at the cost that was counted. Going back changes neither the forecast nor any month's nudge.
+- Playing toward a later month plays at least one month, and never goes beyond the one that was asked for. It stops short just at the first promised night on the way, and names a night just when it has stopped on it with a shower that's strong enough. The game is then the one that looking ahead showed for that month, and the later nudges and the forecast are unchanged. That the page asks for the month on the button, shows that shower and then asks again is only tested.
 - Planning a month changes no other month's nudge, and nothing in the game. Nor does a hint, except that "Just wait" clears the later months. Whatever is planned and whichever month is shown, the month that a hint leads to has par in reach, and a win there is in exactly par.
 - A win earns three stars in par, two in up to two nudges more, and otherwise one. Recording it never lowers any sky's stars.
 - Saving a game keeps all of its moves and its plan, or neither once it's won, and changes no other sky's. Saving a plan alone changes no saved move, and is skipped just when the saved game has other moves. Resuming plays the moves in order, and only stops short where the game is over or a nudge isn't allowed. Each later month then has its saved nudge.
@@ -116,10 +117,11 @@ That the solver's moves win, and so a hint's, is checked on every call. So is th
 - That dust arrives whole and on time just when it's in a ring, of all the dust on that ring's track.
 - The chart's layout. The crossings are where the drawn tracks cross. The clumps' numbers, the arrows and the landings are tested for every plan along the best lines of the first 40 skies, where no number is covered. Nor is one in random crowds of up to six clumps. A drag aims its clump at the track where it ends, from every stop.
 - That nothing covers a promised month, and no ring runs through a month, a number or a track's name, on those same best lines and in random crowds round a crossing. The canvas is read back for whole rings along three skies' best lines.
-- That a phone shows all that a move needs, at 375 by 667 and 844 by 390, with from one clump to eight, and that sky 12's plan is laid out there with nothing moving.
+- That a phone shows all that a move needs, at 375 by 667 and 844 by 390, with from one clump to eight, and that sky 12's plan is laid out there with nothing moving. "Play to" fits beside the main button and moves no other, even with eight clumps and the longest months' names.
 - That the page saves each change to a game or a plan, that the saved text reads back, as does a save from before there were plans, and that one tab's saves leave the stars and other skies' games that another has saved.
 - That the page shows the month that was asked for, and that its looking and planning play no month and change no stars.
-- The rest of the page, including that it passes the rules the right game and par. Tests in Chromium play it by mouse, touch and keys, and read back its words and the canvases' pixels, with the digits and arrowheads of one position. After each of their events, they check that the month shown can be looked at, the nudge shown is legal, the hint is up to date, the chart is never left part way through a month, and a friend only sees a shower that keeps their promise.
+- That "Play to" carries on to its month and no further, however a shower is closed, and shows each kept promise once, in order, with its own words and picture. It's also tested with a miss, a reload, a held key and two tabs. The showers and the month that it stops on are compared with the model's, between random months of the charted skies.
+- The rest of the page, including that it passes the rules the right game and par. Tests in Chromium play it by mouse, touch and keys, and read back its words and the canvases' pixels, with the digits and arrowheads of one position. After each of their events, they check that the month shown can be looked at, the nudge shown is legal, the hint is up to date, the chart is never left part way through a month, a friend only sees a shower that keeps their promise, and months are only waiting to be played while a shower shows.
 
 ## The code
 
