@@ -84,26 +84,53 @@ Its ticket left these open:
 
 ## What's proved
 
-These hold for every sky and every game, whenever the code's calls return. A month, a replay and a game's outcome are also proved never to panic. All but the last are about the code in site/src/rules.
+The proofs are about the rules, in site/src/rules, and hold for every sky and every game. They share these gaps:
 
-- Each month, Earth, the giant and every clump advance by just their own track's steps.
+- The page is only tested. That includes what it asks of the rules, the dates, words and pictures that it shows, and what it stores in the browser.
+- They're about one tab. A tab saves a sky's whole plan, so it can replace one that another tab has made.
+- They don't say that the code finishes, or that it never stops with an error. Only working out a month, and whether a game is won, are proved free of errors.
+
+### A month
+
+- Earth, the giant and every clump advance by just their own track's steps.
 - A nudge is allowed just when there's a clump on its stop and a track on that side. It moves that one clump, to the nearest stop of that track.
 - There's a shower just when dust is on that month's crossing, and its strength is the grains there.
-- No split, merge or month changes the total grains, at any point in a game.
-- On the outer tracks, no dust goes by the giant without being flung, even as it's nudged. None is flung that the giant doesn't come within half a stop of, or that's on an inner track.
-- A flung clump of up to 3 grains lands whole, two tracks inward. A larger one becomes two that differ by at most a grain: the larger lands two tracks inward, and the lesser on the other inner track. Each lands on the stop nearest to where the clump had got.
-- Each sky of a game is the one before it after that month's move, and a forecast is what waiting would bring. Going back takes back just the later moves, and changes no earlier sky. Each month that wasn't a wait counts as one nudge.
-- A game is won just when all three nights have come with showers that are strong enough. It's missed just when one has come without, and it names the first. A move is refused just when the game is over or the sky doesn't allow its nudge.
-- No sky can be won in fewer nudges than its par, and that includes every made-up one. The solver is proved to miss no win. For the twelve charted skies, the compiler runs that solver, and the proof fails unless it finds just their pars.
-- There's a hint just when the game isn't won. While par can be matched, it's a move that's allowed, which starts a win in exactly par, and it says how many nudges are left. Otherwise it names the latest month from which par can be matched. Doing what a hint says always leaves par in reach, so following the hints wins in exactly par.
-- A plan's forecast begins with the moves that were made. After those, each month has its planned nudge if that month's sky allows it, and is otherwise a wait. The planned count is the nudges among those. The game that's shown for a month is that forecast, up to that month.
-- Playing a month of a plan is refused just when the game is over. It changes neither the forecast nor the total of nudges made and planned, so a plan plays out as it was shown, at the cost that was counted. Going back changes neither the forecast nor any month's nudge.
-- Playing toward a later month plays at least one month, and never goes beyond the one that was asked for. It stops short just at the first promised night on the way, and names a night just when it has stopped on it with a shower that's strong enough. The game is then the one that looking ahead showed for that month, and the later nudges and the forecast are unchanged. That the page asks for the month on the button, shows that shower and then asks again is only tested.
-- Planning a month changes no other month's nudge, and nothing in the game. Nor does a hint, except that "Just wait" clears the later months. Whatever is planned and whichever month is shown, the month that a hint leads to has par in reach, and a win there is in exactly par.
-- A win earns three stars in par, two in up to two nudges more, and otherwise one. Recording it never lowers any sky's stars.
-- Saving a game keeps all of its moves and its plan, or neither once it's won, and changes no other sky's. Saving a plan alone changes no saved move, and is skipped just when the saved game has other moves. Resuming plays the moves in order, and only stops short where the game is over or a nudge isn't allowed. Each later month then has its saved nudge.
-- The grains that are worked out for a landing are all those that the giant will fling to that stop.
-- Painting a clump or a landing labels it with the grains that it was given. Giving it the right ones, in the right place, is only tested.
+- No split, merge or month changes the total grains.
+- On the two outer tracks, no dust goes by the giant without being flung, even as it's nudged. Dust is never flung from an inner track, or unless the giant comes within half a stop of it.
+- A flung clump of up to 3 grains lands whole, two tracks inward. A larger one splits as evenly as it can: the larger half lands two tracks inward, and the lesser on the other inner track. Each lands on the stop nearest to where it was flung from.
+- A landing's count is all the grains that the giant will fling to that stop.
+
+### A game
+
+- Each month follows from the one before and its move. Going back takes back just the later moves, and changes no earlier month.
+- A move is refused just when the game is over or its nudge isn't allowed. Each nudge that's made costs one, and waiting is free.
+- A game is won just when all three nights have come with strong enough showers. It's missed just when one has come without, and the first such night is named.
+- No sky, charted or made up, can be won in fewer nudges than its par. Each charted sky can be won in its par.
+- A win earns three stars in par, two with up to two nudges more, and otherwise one. Recording it never lowers any sky's stars.
+
+### Plans
+
+- The forecast keeps the moves that were made. Each later month has its planned nudge, or is a wait if that's idle or there's none. The planned count leaves out the idle ones.
+- Looking ahead gives that forecast, up to the month shown. Playing the plan brings just those months, at just the cost that was counted, until the game is over.
+- Planning a month changes no other month's nudge, and nothing that's been played. Going back changes neither the forecast nor any month's nudge.
+- "Play to" plays at least one month, never goes beyond the one that was asked for, and leaves the later nudges planned. It stops early only at the first promised night on the way, and calls for a shower just when it stops on a promise that's kept. Showing that shower and carrying on afterward are only tested.
+
+### Hints
+
+These rest on the checks in the next section.
+
+- There's a hint just when the game isn't won.
+- While par can be matched, a hint gives the next move of a win in exactly par, and the number of nudges left. Otherwise it names the latest month from which par can be matched.
+- Following the hints every month wins in exactly par, whatever was planned. One hint isn't enough, since a nudge that's planned for a later month can still spoil it.
+- A hint changes only its own month of the plan, except that "Just wait" clears the later months too.
+
+### Saving
+
+- Saving a game keeps all of its moves and its plan, or neither once it's won. It changes no other sky's.
+- Saving just a plan changes no saved move. It's skipped just when the saved game has other moves.
+- Resuming plays the saved moves in order, and stops early only if the game is over or a nudge isn't allowed. Each later month gets its saved nudge.
+
+There's one proof about the chart: painting a clump or a landing writes the number that it was given. That it's the right number, and can be read, is only tested.
 
 ## What's checked as it runs
 
