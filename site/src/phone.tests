@@ -1,6 +1,6 @@
 // What a player can see at one time on a phone, which is held upright or on its side.
-import test_tabs { BoundingBox, BrowserTab, css, open_blank_tab }
-import ./playing { go_on, month_shown, open_game, plan_in, score, status, storm }
+import test_tabs { BoundingBox, BrowserTab, css }
+import ./playing { go_on, month_shown, open_game, open_sized, plan_storm, score, status, storm }
 
 with test_tabs
 
@@ -10,17 +10,8 @@ table Phone | width: Int | height: Int | chart: F64 {
   sideways  | 844        | 390         | 371.0
 }
 
-// A touch screen makes the buttons taller.
 fn open_on(phone: Phone, has_touch: Bool, sky: Int) -> BrowserTab {
-  tab = open_blank_tab()
-  if has_touch { tab.add_touch_screen() }
-  tab.resize(phone.width, phone.height)
-  tab.set_reduced_motion(true)
-  tab.visit("/")
-  tab.set_frame_rate(5)
-  tab.store(:local, "progress", "\{\"level\": {sky}}")
-  tab.reload()
-  tab
+  open_sized(phone.width, phone.height, has_touch, sky)
 }
 
 fn Phone.shows(self, box: BoundingBox) -> Bool {
@@ -103,7 +94,7 @@ test "Play to September fits beside Return to February, and moves no other butto
   set_time_limit(120s)
   phone = each(Phone.all)
   tab = open_on(phone, each(false, true), 12)
-  for (month, clump, direction) in storm { plan_in(tab, month, clump, direction) }
+  plan_storm(tab)
   tab.reload()
   tab.scroll_by(css(".tools"), 0.0, -1000.0)
   expect_all_in_view(tab, phone)

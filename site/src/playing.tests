@@ -1,5 +1,5 @@
 // Steps and questions that the page's tests share.
-import test_tabs { BrowserTab, css, open_tab, wait }
+import test_tabs { BrowserTab, css, open_blank_tab, open_tab, wait }
 
 pub fn open_game() -> BrowserTab {
   tab = open_tab("/")
@@ -59,6 +59,19 @@ pub fn open_sky(number: Int) -> BrowserTab {
   tab
 }
 
+// A touch screen makes the buttons taller.
+pub fn open_sized(width: Int, height: Int, has_touch: Bool, sky: Int) -> BrowserTab {
+  tab = open_blank_tab()
+  if has_touch { tab.add_touch_screen() }
+  tab.resize(width, height)
+  tab.set_reduced_motion(true)
+  tab.visit("/")
+  tab.set_frame_rate(5)
+  tab.store(:local, "progress", "\{\"level\": {sky}}")
+  tab.reload()
+  tab
+}
+
 pub fn hint(tab: BrowserTab) -> Text {
   tab.click("Hint")
   status(tab)
@@ -90,8 +103,12 @@ pub const storm = [
   ("November", "8 at Steady stop 13", "Inward"),
 ]
 
+pub fn plan_storm(tab: BrowserTab) {
+  for (month, clump, direction) in storm { plan_in(tab, month, clump, direction) }
+}
+
 pub fn open_storm_plan() -> BrowserTab {
   tab = open_sky(12)
-  for (month, clump, direction) in storm { plan_in(tab, month, clump, direction) }
+  plan_storm(tab)
   tab
 }

@@ -1,0 +1,120 @@
+// Double clicks, double taps and held keys.
+import test_tabs { BrowserTab, css, wait }
+import ./picture/point { Point }
+import ./playing {
+  choose_sky, month_shown, open_sized, open_sky, open_storm_plan, picked, plan_in, play_to, score,
+}
+
+with test_tabs
+
+type Pointer = mouse | finger
+
+fn middle_of(tab: BrowserTab, target: Str) -> Point {
+  box = tab.bounding_box(target)
+  Point { x: box.x + box.width / 2.0, y: box.y + box.height / 2.0 }
+}
+
+// Presses whatever is at that point of the window.
+fn Pointer.press(self, tab: BrowserTab, at: Point) {
+  top = css(if tab.count(css("dialog")) > 0 { "dialog" } else { "html" })
+  box = tab.bounding_box(top)
+  (x, y) = (at.x - box.x, at.y - box.y)
+  match self {
+    :mouse => {
+      tab.point_at(top, x, y)
+      tab.pointer_down()
+      tab.pointer_up()
+    }
+    :finger => {
+      tab.finger_down(top, x, y)
+      tab.finger_up()
+    }
+  }
+}
+
+// Presses where the target is at first, a second after the step before and before the next.
+fn Pointer.repeat(self, tab: BrowserTab, target: Str, times: Int, gap: Duration) {
+  wait(1s)
+  at = middle_of(tab, target)
+  for done in 0..times {
+    if done > 0 { wait(gap) }
+    @press(tab, at)
+  }
+
+  wait(1s)
+}
+
+fn double_click(tab: BrowserTab, target: Str, gap: Duration) {
+  Pointer.mouse.repeat(tab, target, 2, gap)
+}
+
+fn hold(tab: BrowserTab, key: Str) {
+  tab.key_down(key)
+  for _ in 0..4 {
+    wait(500ms)
+    tab.key_repeat(key)
+  }
+
+  tab.key_up(key)
+}
+
+const gaps = [60ms, 150ms, 250ms]
+
+test "a double click returns, plays to a month or closes a shower, and does no more" {
+  set_time_limit(180s)
+  (tab, gap) = (open_storm_plan(), each(gaps))
+  tab.click("Look at June")
+  double_click(tab, "Return to February", gap)
+  expect month_shown(tab) == "It's February" and tab.is_disabled("Undo")
+  tab.click("Look at June")
+  double_click(tab, "Play to June", gap)
+  expect month_shown(tab) == "It's June" and not tab.is_visible(css("#night-sky"))
+  expect score(tab) == "1 nudge + 4 planned · par 5"
+  play_to(tab, "July")
+  double_click(tab, "Back to the chart", gap)
+  expect month_shown(tab) == "It's July" and picked(tab) == "16 Outward"
+  expect score(tab) == "2 nudges + 3 planned · par 5"
+}
+
+test "neither a double click nor a held Escape skips a shower" {
+  set_time_limit(180s)
+  tab = open_storm_plan()
+  play_to(tab, "December")
+  double_click(tab, "Back to the chart", each(gaps))
+  expect tab.has_text(css(".remark"), "Theo")
+  hold(tab, "escape")
+  expect tab.has_text(css(".remark"), "Juno") and tab.count(css(".verdict .earned")) == 3
+  tab.press("escape")
+  expect not tab.is_visible(css("#night-sky"))
+}
+
+test "a double click or tap on a sky in the list leaves its plan whole" {
+  set_time_limit(180s)
+  (pointer, width, height) = each((Pointer.mouse, 1280, 800), (Pointer.finger, 375, 667))
+  tab = open_sized(width, height, pointer == :finger, 9)
+  plan_in(tab, "April", "6 at Steady stop 18", "Inward")
+  plan_in(tab, "May", "6 at Brisk stop 1", "Outward")
+  plan_in(tab, "June", "3 at Swift stop 1", "Outward")
+  for gap in gaps {
+    choose_sky(tab, 1)
+    tab.click("Skies")
+    pointer.repeat(tab, css("[aria-label^='Sky 9,']"), 2, gap)
+    expect month_shown(tab) == "It's April" and score(tab) == "0 nudges + 3 planned · par 3"
+  }
+}
+
+test "quick presses of Later, Earlier, the main button and Undo each count" {
+  set_time_limit(120s)
+  (tab, pointer) = (open_sky(12), each(Pointer.all))
+  tab.set_reduced_motion(each(false, true))
+  for (target, times, month) in [
+    ("Later", 3, "Looking ahead to May"),
+    ("Earlier", 2, "Looking ahead to March"),
+    ("Return to February", 1, "It's February"),
+    ("Wait until March", 3, "It's May"),
+    ("Undo", 2, "It's March"),
+  ] {
+    pointer.repeat(tab, target, times, 150ms)
+    expect month_shown(tab) == month
+  }
+}
