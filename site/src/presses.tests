@@ -1,16 +1,17 @@
 // Double clicks, double taps and held keys.
-import test_tabs { BrowserTab, css, wait }
+import test_tabs { BoundingBox, BrowserTab, css, wait }
+import ./looking { on_screen, stop_point }
 import ./picture/point { Point }
 import ./playing {
-  choose_sky, month_shown, open_sized, open_sky, open_storm_plan, picked, plan_in, play_to, score,
+  choose_sky, month_shown, open_sized, open_sky, open_storm_plan, picked, plan_in, plan_storm,
+  play_to, score,
 }
 
 with test_tabs
 
 type Pointer = mouse | finger
 
-fn middle_of(tab: BrowserTab, target: Str) -> Point {
-  box = tab.bounding_box(target)
+fn middle(box: BoundingBox) -> Point {
   Point { x: box.x + box.width / 2.0, y: box.y + box.height / 2.0 }
 }
 
@@ -35,7 +36,7 @@ fn Pointer.press(self, tab: BrowserTab, at: Point) {
 // Presses where the target is at first, a second after the step before and before the next.
 fn Pointer.repeat(self, tab: BrowserTab, target: Str, times: Int, gap: Duration) {
   wait(1s)
-  at = middle_of(tab, target)
+  at = middle(tab.bounding_box(target))
   for done in 0..times {
     if done > 0 { wait(gap) }
     @press(tab, at)
@@ -116,5 +117,84 @@ test "quick presses of Later, Earlier, the main button and Undo each count" {
   ] {
     pointer.repeat(tab, target, times, 150ms)
     expect month_shown(tab) == month
+  }
+}
+
+// Each is reached from the storm plan, which is in February.
+table Scene   | buttons: List<Text> {
+  looking     | ["Look at June"]
+  night_next  | ["Look at July"]
+  shower      | ["Look at July", "Play to July"]
+  showers     | ["Look at December", "Play to December"]
+  last_shower | ["Look at December", "Play to December", "Back to the chart", "Back to the chart"]
+  skies       | ["Look at April", "Skies"]
+  help        | ["Look at April", "How to play"]
+}
+
+// What the page shows and has saved, once `steps` have been taken from that scene.
+fn Scene.after(self, tab: BrowserTab, games: Str, steps: fn()) -> (Text, Text?) {
+  @reach(tab, games)
+  steps()
+  (tab.screen(), tab.stored(:local, "games"))
+}
+
+fn Scene.reach(self, tab: BrowserTab, games: Str) {
+  tab.store(:local, "games", games)
+  tab.store(:local, "progress", `{"level": 12}`)
+  tab.reload()
+  for button in @buttons { tab.press_in(button, "enter") }
+}
+
+fn saved_storm_plan(tab: BrowserTab) -> Text {
+  plan_storm(tab)
+  tab.stored(:local, "games") else panic("a plan is saved")
+}
+
+// The clumps, the aims and the tools are left out, as they stay what they are when they're pressed.
+test "a double press on any button that gives way to something else does what one press does" {
+  set_time_limit(240s)
+  (pointer, width, height) = each((Pointer.mouse, 1280, 800), (Pointer.finger, 375, 1000))
+  tab = open_sized(width, height, pointer == :finger, 12)
+  (games, scene) = (saved_storm_plan(tab), each(Scene.all))
+  scene.reach(tab, games)
+  has_dialog = tab.count(css("dialog")) > 0
+  buttons = css(if has_dialog { "dialog button" } else { "header button, .onward button" })
+  corner = Point { x: 3.0, y: 400.0 }
+  var places: List<Point> = if has_dialog { [corner] } else { [] }
+  places.append(tab.bounding_boxes(buttons).map(middle).filter(at => at.y < F64(height)))
+  for at in places {
+    once = scene.after(tab, games, () => pointer.press(tab, at))
+    expect once == scene.after(tab, games, () => {
+      pointer.press(tab, at)
+      wait(300ms)
+      pointer.press(tab, at + Point { x: 4.0, y: -3.0 })
+    })
+  }
+}
+
+test "a double click that picks a clump doesn't also press the arrow that appears" {
+  set_time_limit(120s)
+  tab = open_sky(1)
+  for toward in [stop_point(:slow, 1), stop_point(:brisk, 1)] {
+    for share in [0.3, 0.6] {
+      box = tab.bounding_box(css("#chart"))
+      at = Point { x: box.x, y: box.y }
+        + on_screen(tab, stop_point(:steady, 1).toward(toward, share))
+      for _ in 0..2 { Pointer.mouse.press(tab, at) }
+      expect picked(tab) == "3"
+      tab.click("Clump of 3 at Steady stop 1")
+    }
+  }
+}
+
+test "a held key that closes, returns or plays to a month does what one press does" {
+  set_time_limit(240s)
+  tab = open_sky(12)
+  games = saved_storm_plan(tab)
+  for scene in Scene.all {
+    for key in ["escape", "enter", "n", "p"] {
+      once = scene.after(tab, games, () => tab.press(key))
+      expect once == scene.after(tab, games, () => hold(tab, key))
+    }
   }
 }
