@@ -82,6 +82,14 @@ Its ticket left these open:
 - Every way of closing a shower carries on, Escape too, and its button still reads "Back to the chart".
 - The help lists P whether or not you're looking ahead.
 
+### Presses
+
+This must always hold: one gesture never acts on both what was pressed and what took its place.
+
+- Two presses count as one if the second begins within 0.6 s of the first's end and 24 pixels of it, and the first opened or closed a shower, the list of skies or the help, or put something else under the pointer. "Return to February" turning into the month's move is something else, and so is an arrow that appears on the chart.
+- Quick presses of a button that stays what it is each count, as with Earlier, Later, Undo, and the main button from month to month. So do separate presses of a key, however quick.
+- A held key closes one shower or list. A held N that has returned from looking ahead plays no month.
+
 ## What's proved
 
 The proofs are about the rules, in site/src/rules, and hold for every sky and every game. They share these gaps:
@@ -148,10 +156,11 @@ That the solver's moves win, and so a hint's, is checked on every call. So is th
 - That the page saves each change to a game or a plan, that the saved text reads back, as does a save from before there were plans, and that one tab's saves leave the stars and other skies' games that another has saved.
 - That the page shows the month that was asked for, and that its looking and planning play no month and change no stars.
 - That "Play to" carries on to its month and no further, however a shower is closed, and shows each kept promise once, in order, with its own words and picture. It's also tested with a miss, a reload, a held key and two tabs. The showers and the month that it stops on are compared with the model's, between random months of the charted skies.
+- That a double click, a double tap or a held key does what one press does, for the buttons of the header, the main row and each dialog, from seven scenes on sky 12, and that quick presses of Earlier, Later, Undo and the main button each count.
 - The rest of the page, including that it passes the rules the right game and par. Tests in Chromium play it by mouse, touch and keys, and read back its words and the canvases' pixels, with the digits and arrowheads of one position. After each of their events, they check that the month shown can be looked at, the nudge shown is legal, the hint is up to date, the chart is never left part way through a month, a friend only sees a shower that keeps their promise, and months are only waiting to be played while a shower shows.
 
 ## The code
 
-In site/src, rules/ has no vars or views, picture/ lays out the chart's marks and signs, and paints the canvases, session.stet holds the game that's being played, its plan and the month that's shown, and views/ has the markup.
+In site/src, rules/ has no vars or views, picture/ lays out the chart's marks and signs, and paints the canvases, session.stet holds the game that's being played, its plan and the month that's shown, presses.stet drops the second half of a double press, and views/ has the markup.
 
-The page uses Stet's look, icons, dialogs and shortcuts. It leaves out extra/undo, since a game is its list of moves and going back only shortens that, which leaves them in the plan. It leaves out tabs for the calendar, since the arrow keys pick clumps, and pressing a past month takes moves back. It leaves out toasts, since a message here has to stay while you think, and tooltips, since a finger can't hover.
+The page uses Stet's look, icons, dialogs and shortcuts. It leaves out extra/undo, since a game is its list of moves and going back only shortens that, which leaves them in the plan. It leaves out tabs for the calendar, since the arrow keys pick clumps, and pressing a past month takes moves back. It leaves out toasts, since a message here has to stay while you think, and tooltips, since a finger can't hover. Stet's own guard against double clicks isn't enough here, since it misses the chart, and a button that changes its meaning or grows into another's place.

@@ -1,5 +1,6 @@
 import icons { Icon }
 import ./keys
+import ./presses
 import ./session
 import ./views/atlas { Atlas }
 import ./views/backdrop { Backdrop }
@@ -12,7 +13,7 @@ import ./views/promises { Promises }
 import ./views/wording { nudges_text }
 
 view Page() {
-  <main class="observatory dark" on.keydown={keys.press(event)}>
+  <main class="observatory dark" on.mount={presses.watch()} on.keydown={keys.press(event)}>
     <Backdrop/>
     <Masthead/>
     <Briefing/>

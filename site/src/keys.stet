@@ -34,6 +34,9 @@ pub live commands: List<Command<Shortcut>> = [
 
 var listener = shortcuts.Listener()
 
+// A key that has returned from looking ahead doesn't go on to play months while it's held.
+var was_looking_ahead = false
+
 pub fn press(event: KeyEvent) {
   shortcut = @listener.press(event, @commands) else return
   match shortcut {
@@ -43,7 +46,10 @@ pub fn press(event: KeyEvent) {
     :outward => session.toggle_aim(:outward)
     :earlier => session.look_at(session.shown_turn - 1)
     :later => session.look_at(session.shown_turn + 1)
-    :go_on => session.go_on()
+    :go_on => {
+      if not event.repeat { @was_looking_ahead = session.is_looking_ahead }
+      if not (event.repeat and @was_looking_ahead) { session.go_on() }
+    }
     :play_to => session.play_to_month_shown()
     :undo => session.undo()
     :hint => session.ask_for_hint()

@@ -1,8 +1,8 @@
 // Playing to the month that's shown, in one press.
 import test_tabs { BrowserTab, css, wait }
 import ./playing {
-  month_shown, nudge, open_game, open_sky, open_storm_plan, picked, plan_first_nudge, plan_in,
-  planned, play_to, score, standings, status, this_month,
+  close_shower, month_shown, nudge, open_game, open_sky, open_storm_plan, picked, plan_first_nudge,
+  plan_in, planned, play_to, score, standings, status, this_month,
 }
 
 with test_tabs
@@ -17,8 +17,6 @@ fn shower(tab: BrowserTab) -> Text? {
   friend = try ["Mira", "Theo", "Juno"].first_where(name => tab.has_text(css(".remark"), name))
   "{friend}: {tab.texts(css(".caption :is(h2, .strength)")).join(". ")}"
 }
-
-fn close_shower(tab: BrowserTab) { tab.click("Back to the chart") }
 
 test "the months up to the one shown are played at once, and are undone one at a time" {
   set_time_limit(120s)

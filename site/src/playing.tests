@@ -40,10 +40,17 @@ pub fn choose_sky(tab: BrowserTab, number: Int) {
   tab.click(css("[aria-label^='Sky {number},']"))
 }
 
+// No time passes between a test's clicks, so without the waits this could be half of a double click.
+pub fn close_shower(tab: BrowserTab) {
+  wait(1s)
+  tab.click("Back to the chart")
+  wait(1s)
+}
+
 // Makes the planned move, and comes back from any shower. It's for a tab with reduced motion.
 pub fn go_on(tab: BrowserTab) {
   tab.click(css("#advance"))
-  if tab.is_visible("Back to the chart") { tab.click("Back to the chart") }
+  if tab.is_visible("Back to the chart") { close_shower(tab) }
 }
 
 pub fn nudge(tab: BrowserTab, clump: Str, direction: Str) {

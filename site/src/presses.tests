@@ -1,11 +1,13 @@
 // Double clicks, double taps and held keys.
+import json
 import test_tabs { BoundingBox, BrowserTab, css, wait }
 import ./looking { on_screen, stop_point }
 import ./picture/point { Point }
 import ./playing {
-  choose_sky, month_shown, open_sized, open_sky, open_storm_plan, picked, plan_in, plan_storm,
-  play_to, score,
+  choose_sky, month_shown, open_sized, open_sky, open_storm_plan, picked, plan_in, play_to, score,
 }
+import ./rules/helpers { storm_plan }
+import ./rules/unfinished { Unfinished }
 
 with test_tabs
 
@@ -132,22 +134,20 @@ table Scene   | buttons: List<Text> {
 }
 
 // What the page shows and has saved, once `steps` have been taken from that scene.
-fn Scene.after(self, tab: BrowserTab, games: Str, steps: fn()) -> (Text, Text?) {
-  @reach(tab, games)
+fn Scene.after(self, tab: BrowserTab, steps: fn()) -> (Text, Text?) {
+  @reach(tab)
   steps()
   (tab.screen(), tab.stored(:local, "games"))
 }
 
-fn Scene.reach(self, tab: BrowserTab, games: Str) {
-  tab.store(:local, "games", games)
+fn Scene.reach(self, tab: BrowserTab) {
+  var games = Unfinished {}
+  games.keep(12, storm_plan())
+  tab.store(:local, "games", json.encode(games))
   tab.store(:local, "progress", `{"level": 12}`)
   tab.reload()
+  tab.set_frame_rate(1)
   for button in @buttons { tab.press_in(button, "enter") }
-}
-
-fn saved_storm_plan(tab: BrowserTab) -> Text {
-  plan_storm(tab)
-  tab.stored(:local, "games") else panic("a plan is saved")
 }
 
 // The clumps, the aims and the tools are left out, as they stay what they are when they're pressed.
@@ -155,16 +155,16 @@ test "a double press on any button that gives way to something else does what on
   set_time_limit(240s)
   (pointer, width, height) = each((Pointer.mouse, 1280, 800), (Pointer.finger, 375, 1000))
   tab = open_sized(width, height, pointer == :finger, 12)
-  (games, scene) = (saved_storm_plan(tab), each(Scene.all))
-  scene.reach(tab, games)
+  scene = each(Scene.all)
+  scene.reach(tab)
   has_dialog = tab.count(css("dialog")) > 0
   buttons = css(if has_dialog { "dialog button" } else { "header button, .onward button" })
   corner = Point { x: 3.0, y: 400.0 }
   var places: List<Point> = if has_dialog { [corner] } else { [] }
   places.append(tab.bounding_boxes(buttons).map(middle).filter(at => at.y < F64(height)))
   for at in places {
-    once = scene.after(tab, games, () => pointer.press(tab, at))
-    expect once == scene.after(tab, games, () => {
+    once = scene.after(tab, () => pointer.press(tab, at))
+    expect once == scene.after(tab, () => {
       pointer.press(tab, at)
       wait(300ms)
       pointer.press(tab, at + Point { x: 4.0, y: -3.0 })
@@ -190,11 +190,9 @@ test "a double click that picks a clump doesn't also press the arrow that appear
 test "a held key that closes, returns or plays to a month does what one press does" {
   set_time_limit(240s)
   tab = open_sky(12)
-  games = saved_storm_plan(tab)
-  for scene in Scene.all {
-    for key in ["escape", "enter", "n", "p"] {
-      once = scene.after(tab, games, () => tab.press(key))
-      expect once == scene.after(tab, games, () => hold(tab, key))
-    }
+  scene = each(Scene.all)
+  for key in ["escape", "enter", "n", "p"] {
+    once = scene.after(tab, () => tab.press(key))
+    expect once == scene.after(tab, () => hold(tab, key))
   }
 }

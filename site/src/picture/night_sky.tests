@@ -1,5 +1,7 @@
 import test_tabs { BrowserTab, css, wait }
-import ../playing { advance, open_game, open_storm_plan, pass_months, plan_first_nudge, play_to }
+import ../playing {
+  close_shower, advance, open_game, open_storm_plan, pass_months, plan_first_nudge, play_to,
+}
 
 // Whether the canvas is lit along each bright trail of a still shower of that strength.
 fn shows(tab: BrowserTab, month: Month, grains: Int) -> Bool {
@@ -53,6 +55,6 @@ test "a shower that follows straight on from another has its own friend, sky and
     expect cheering(tab) == [friend]
     expect shows(tab, month, grains) and not shows(tab, month, 2 * grains)
     expect glow(tab) == horizon_color(month)
-    tab.click("Back to the chart")
+    close_shower(tab)
   }
 }

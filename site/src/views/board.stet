@@ -3,9 +3,10 @@ import browser
 import ../frames { paint_each_frame }
 import ../picture/brush { Pen }
 import ../picture/chart
-import ../picture/handles
+import ../picture/handles { Handle }
 import ../picture/orrery { Scene }
 import ../picture/point { Point }
+import ../presses
 import ../rules/tracks { Direction, Place }
 import ../session
 
@@ -52,10 +53,15 @@ fn on_chart(event: PointerEvent) -> Point {
   Point { x: event.x, y: event.y } * (chart.size / event.width)
 }
 
+fn handle_under(event: PointerEvent) -> Handle? {
+  handles.nearest(session.sky, session.selected, on_chart(event))
+}
+
 fn press(event: PointerEvent) {
   is_second_finger = @drag is some(held) and held.pointer != event.id
   if event.button != 0 or is_second_finger { return }
-  match handles.nearest(session.sky, session.selected, on_chart(event)) {
+  handle = handle_under(event)
+  match handle {
     some(:clump(place)) => {
       session.select(place)
       @drag = Drag {
@@ -77,10 +83,13 @@ fn press(event: PointerEvent) {
     }
     none => session.select(none)
   }
+
+  // Picking a clump brings up its arrows, and one of them may be nearer than it is.
+  if handle_under(event) != handle { presses.note_new_meaning() }
 }
 
 fn follow(event: PointerEvent) {
-  @is_over_handle = handles.nearest(session.sky, session.selected, on_chart(event)) is not none
+  @is_over_handle = handle_under(event) is not none
   if @drag is some(held) and held.pointer == event.id {
     held.aim(handles.drag_direction(held.from, on_chart(event)))
   }

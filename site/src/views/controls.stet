@@ -1,5 +1,6 @@
 // The buttons that plan a move and make it.
 import icons { Icon }
+import ../presses
 import ../rules/tracks { Direction }
 import ../session
 import ./wording { situation }
@@ -94,7 +95,10 @@ view Advance() {
     id="advance"
     class="primary"
     disabled={session.outcome != :playing}
-    on.click={session.go_on()}
+    on.click={
+      if session.is_looking_ahead { presses.note_new_meaning() }
+      session.go_on()
+    }
   >
     if session.is_looking_ahead {
       <Icon class="back" name={icons.arrow_left}/>

@@ -1,6 +1,7 @@
 import test_tabs { css, wait }
 import ../playing {
-  advance, choose_sky, month_shown, open_game, plan_first_nudge, standings, status, this_month,
+  advance, choose_sky, close_shower, month_shown, open_game, plan_first_nudge, standings, status,
+  this_month,
 }
 
 with test_tabs
@@ -65,7 +66,7 @@ test "the night sky gives way to a next sky that starts in a month with no cross
   tab.set_reduced_motion(true)
   choose_sky(tab, 5)
   for _ in 0..6 {
-    if tab.is_visible("Back to the chart") { tab.click("Back to the chart") }
+    if tab.is_visible("Back to the chart") { close_shower(tab) }
     for key in ["h", "n"] { tab.press(key) }
   }
 
