@@ -2,8 +2,11 @@
 import test_tabs { BrowserTab, css, wait }
 import ./looking { on_screen, stop_point }
 import ./picture/chart
+import ./picture/handles
 import ./picture/point { Point }
 import ./playing { open_sized, picked, plan_storm, score }
+import ./rules/helpers { storm_plan }
+import ./rules/solver { possible_nudges }
 
 with test_tabs
 
@@ -63,4 +66,73 @@ test "a pinch or a swipe leaves the plan alone, and a tap on empty chart still c
   tab.click("Look at April")
   swipe(tab, [empty_corner])
   expect score(tab) == "0 nudges + 4 planned · par 5"
+}
+
+// The buttons that lead from the storm plan to each thing that a month can hold.
+table Holding | turn: Size | buttons: List<Text> {
+  aimed       | 9          | ["Look at November"]
+  hinted      | 2          | ["Look at April", "Hint"]
+  picked      | 1          | ["Look at March", "Clump of 4 at Swift stop 2"]
+  idle        | 5          | ["Look at June", "Clump of 16 at Swift stop 1", "Look at July"]
+}
+
+fn all_that_stands(tab: BrowserTab) -> (Text, Text?) { (tab.screen(), tab.stored(:local, "games")) }
+
+// Each place that a clump could be aimed at, each clump, and empty chart.
+fn Holding.spots(self) -> List<Point> {
+  var plan = storm_plan()
+  if self == :idle { plan.set(4, none) }
+  sky = plan.played_to(@turn).sky()
+  arrows = possible_nudges(sky).filter_map(nudge => handles.arrow_point(sky, nudge))
+  arrows + sky.dust.map(clump => chart.place_point(clump.place)) + [empty_corner]
+}
+
+// Puts a finger on the sentence, which is just below the chart.
+fn put_down_off_chart(tab: BrowserTab, finger: Int) {
+  tab.finger_down(css(".controls [role=status]"), 170.0, 10.0, finger: finger)
+}
+
+const below_chart = Point { x: 500.0, y: 1080.0 }
+
+test "no pinch changes what's shown or saved, wherever it starts and whatever the month holds" {
+  set_time_limit(240s)
+  (tab, holding) = (open_storm_on_phone(), each(Holding.all))
+  for button in holding.buttons { tab.click(button) }
+  tab.set_frame_rate(1)
+  before = all_that_stands(tab)
+  for start in holding.spots() {
+    pinch(tab, start, chart.center)
+    expect all_that_stands(tab) == before
+
+    // The first finger has already dragged by the time that the second lands.
+    dragged = start.toward(chart.center, -0.2)
+    put_down(tab, 1, start)
+    slide(tab, 1, dragged)
+    put_down_off_chart(tab, 2)
+    spread_and_lift(tab, dragged, below_chart)
+    expect all_that_stands(tab) == before
+
+    put_down_off_chart(tab, 1)
+    put_down(tab, 2, start)
+    spread_and_lift(tab, below_chart, start)
+    expect all_that_stands(tab) == before
+
+    // The fingers lift without spreading.
+    put_down(tab, 1, start)
+    put_down(tab, 2, chart.center)
+    for finger in [2, 1] { tab.finger_up(finger: finger) }
+    wait(1s)
+    expect all_that_stands(tab) == before
+  }
+}
+
+test "nor does a swipe from empty chart, wherever it ends" {
+  set_time_limit(120s)
+  (tab, holding) = (open_storm_on_phone(), each(Holding.all))
+  for button in holding.buttons { tab.click(button) }
+  before = all_that_stands(tab)
+  for end in holding.spots() {
+    swipe(tab, [empty_corner, chart.center, end])
+    expect all_that_stands(tab) == before
+  }
 }
