@@ -60,7 +60,7 @@ The ticket for planning left these open:
 
 - A tab doesn't save its plan over other moves that another tab has since saved for that sky, as that would change months that were played. Its own next move saves both.
 - After a miss, the plan stays in the calendar and the score, but no clump is shown picked, and nothing changes the plan until you go back.
-- Pressing empty space on the chart picks none, so it clears an idle nudge too.
+- Tapping empty space on the chart picks none, so it clears an idle nudge too.
 - The sentence counts the months to a night from the month shown. From that night on, it says which month to plan before.
 - Looking ahead while a month plays out cuts that short. If the month kept a promise, its shower is still shown.
 
@@ -82,13 +82,19 @@ Its ticket left these open:
 - Every way of closing a shower carries on, Escape too, and its button still reads "Back to the chart".
 - The help lists P whether or not you're looking ahead.
 
-### Presses
-
-This must always hold: one gesture never acts on both what was pressed and what took its place.
+### Presses and gestures
 
 - Two presses count as one if the second begins within 0.6 s of the first's end and 24 pixels of it, and the first opened or closed a shower, the list of skies or the help, or put something else under the pointer. "Return to February" turning into the month's move is something else, and so is an arrow that appears on the chart.
 - Quick presses of a button that stays what it is each count, as with Earlier, Later, Undo, and the main button from month to month. So do separate presses of a key, however quick.
 - A held key closes one shower or list. A held N that has returned from looking ahead plays no month.
+- A pinch, wherever it starts, leaves the plan, what's picked and any hint as they were. So does a swipe from empty chart, which doesn't scroll, and a drag that the device interrupts.
+- A press on empty chart is a tap if it's let go without having moved over 10 pixels, by mouse or by finger.
+- A second finger that only rests doesn't disturb a drag that's under way. Once it moves, the two are a pinch.
+
+These must always hold:
+
+- Zooming never changes the plan.
+- One gesture never acts on both what was pressed and what took its place.
 
 ## What's proved
 
@@ -157,6 +163,7 @@ That the solver's moves win, and so a hint's, is checked on every call. So is th
 - That the page shows the month that was asked for, and that its looking and planning play no month and change no stars.
 - That "Play to" carries on to its month and no further, however a shower is closed, and shows each kept promise once, in order, with its own words and picture. It's also tested with a miss, a reload, a held key and two tabs. The showers and the month that it stops on are compared with the model's, between random months of the charted skies.
 - That a double click, a double tap or a held key does what one press does, for the buttons of the header, the main row and each dialog, from seven scenes on sky 12, and that quick presses of Earlier, Later, Undo and the main button each count.
+- That a pinch or a swipe changes nothing that's shown or saved, from every clump and arrow, from empty chart and from below it, in four months of sky 12. The fingers are emulated.
 - The rest of the page, including that it passes the rules the right game and par. Tests in Chromium play it by mouse, touch and keys, and read back its words and the canvases' pixels, with the digits and arrowheads of one position. After each of their events, they check that the month shown can be looked at, the nudge shown is legal, the hint is up to date, the chart is never left part way through a month, a friend only sees a shower that keeps their promise, and months are only waiting to be played while a shower shows.
 
 ## The code

@@ -40,7 +40,8 @@ pub fn choose_sky(tab: BrowserTab, number: Int) {
   tab.click(css("[aria-label^='Sky {number},']"))
 }
 
-// No time passes between a test's clicks, so without the waits this could be half of a double click.
+// No time passes between a test's clicks, so without the waits this could be half of a double
+// click.
 pub fn close_shower(tab: BrowserTab) {
   wait(1s)
   tab.click("Back to the chart")

@@ -113,6 +113,28 @@ fn plan_month(move: Nudge?) {
   save_plan()
 }
 
+// All that picking and aiming can change, and the month that it was in.
+pub type Draft { plan: Plan, turn: Size, selected: Place?, hint: Hint? }
+
+pub fn draft() -> Draft {
+  Draft { plan: @plan, turn: @shown_turn, selected: @selected, hint: @hint }
+}
+
+pub fn is_showing(earlier: Draft) -> Bool {
+  earlier.plan.game == @game and earlier.turn == @shown_turn
+}
+
+pub fn restore(earlier: Draft) {
+  if not is_showing(earlier) { panic("a draft is only restored in its own month") }
+  if @plan != earlier.plan {
+    @plan = earlier.plan
+    save_plan()
+  }
+
+  @selected = earlier.selected
+  @hint = earlier.hint
+}
+
 pub fn toggle_aim(direction: Direction) {
   aim(if @nudge?.direction == direction { none } else { direction })
 }

@@ -10,7 +10,7 @@ import ./rules/solver { possible_nudges }
 
 with test_tabs
 
-const empty_corner = Point { x: 40.0, y: 940.0 }
+const empty_corner = Point { x: 100.0, y: 900.0 }
 
 fn open_storm_on_phone() -> BrowserTab {
   tab = open_sized(375, 667, true, 12)
@@ -30,8 +30,8 @@ fn slide(tab: BrowserTab, finger: Int, point: Point) {
 }
 
 fn spread_and_lift(tab: BrowserTab, first: Point, second: Point) {
-  slide(tab, 2, first.toward(second, 1.8))
-  slide(tab, 1, second.toward(first, 1.8))
+  slide(tab, 2, second.orbit(100.0, first.angle_to(second)))
+  slide(tab, 1, first.orbit(30.0, second.angle_to(first)))
   for finger in [1, 2] { tab.finger_up(finger: finger) }
   wait(1s)
 }
@@ -105,7 +105,7 @@ test "no pinch changes what's shown or saved, wherever it starts and whatever th
     expect all_that_stands(tab) == before
 
     // The first finger has already dragged by the time that the second lands.
-    dragged = start.toward(chart.center, -0.2)
+    dragged = start.orbit(70.0, chart.center.angle_to(start))
     put_down(tab, 1, start)
     slide(tab, 1, dragged)
     put_down_off_chart(tab, 2)

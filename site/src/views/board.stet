@@ -7,12 +7,24 @@ import ../picture/handles { Handle }
 import ../picture/orrery { Scene }
 import ../picture/point { Point }
 import ../presses
-import ../rules/tracks { Direction, Place }
-import ../session
+import ../rules/tracks { Place }
+import ../session { Draft }
 
-data Drag { pointer: Int, turn: Int, clump: Place, from: Point }
+// A pointer that goes further than this many pixels isn't tapping.
+const tap_reach = 10.0
 
-var drag: Drag? = none
+// A press on the chart, until it's let go. A clump answers it at once, so `before` is kept in case
+// it turns out to be half of a pinch.
+data Gesture {
+  pointer: Int,
+  start: Point,
+  before: Draft,
+  picked: Place?,
+  drags_from: Point?,  // This is none on empty chart.
+  has_moved: Bool = false,
+}
+
+var gesture: Gesture? = none
 var is_over_handle = false
 
 live scene = Scene {
@@ -25,10 +37,10 @@ live scene = Scene {
 }
 
 // The night sky covers the chart, which then may not hear that the pointer was let go.
-task end_covered_drag {
+task end_covered_gesture {
   run while session.watching is not none
 
-  @drag = none
+  @gesture = none
 }
 
 pub view Board() {
@@ -37,11 +49,14 @@ pub view Board() {
     role="img"
     aria-label="A chart of the solar system in {session.sky.month.title}"
     class.pressable={@is_over_handle and session.can_plan}
-    on.mount={await paint_each_frame(element, (pen, seconds) => paint(pen, seconds))}
+    on.mount={
+      watch_for_pinches()
+      await paint_each_frame(element, (pen, seconds) => paint(pen, seconds))
+    }
     on.pointerdown={press(event)}
     on.pointermove={follow(event)}
-    on.pointerup={if @drag?.pointer == event.id { @drag = none }}
-    on.pointercancel={cancel_drag(event)}
+    on.pointerup={if @gesture?.pointer == event.id { let_go() }}
+    on.pointercancel={if @gesture?.pointer == event.id { take_back() }}
   ></canvas>
 }
 
@@ -57,31 +72,32 @@ fn handle_under(event: PointerEvent) -> Handle? {
   handles.nearest(session.sky, session.selected, on_chart(event))
 }
 
+fn in_window(event: PointerEvent) -> Point { Point { x: event.client_x, y: event.client_y } }
+
 fn press(event: PointerEvent) {
-  is_second_finger = @drag is some(held) and held.pointer != event.id
-  if event.button != 0 or is_second_finger { return }
-  handle = handle_under(event)
-  match handle {
+  is_second_finger = browser.event_of(event.handle)?.as<browser.PointerEvent>()?.is_primary == false
+  is_held = @gesture is some(held) and held.pointer != event.id
+  if event.button != 0 or is_second_finger or is_held { return }
+  (before, handle) = (session.draft(), handle_under(event))
+  drags_from: Point? = match handle {
     some(:clump(place)) => {
       session.select(place)
-      @drag = Drag {
-        pointer: event.id,
-        turn: session.shown_turn,
-        clump: place,
-        from: on_chart(event),
-      }
+      on_chart(event)
     }
     some(:arrow(direction)) => {
       session.aim(direction)
       nudge = session.nudge else panic("only a legal nudge has an arrow")
-      @drag = Drag {
-        pointer: event.id,
-        turn: session.shown_turn,
-        clump: nudge.from,
-        from: handles.drag_origin(on_chart(event), nudge),
-      }
+      handles.drag_origin(on_chart(event), nudge)
     }
-    none => session.select(none)
+    none => none
+  }
+
+  @gesture = Gesture {
+    pointer: event.id,
+    start: in_window(event),
+    before,
+    picked: session.selected,
+    drags_from,
   }
 
   // Picking a clump brings up its arrows, and one of them may be nearer than it is.
@@ -90,19 +106,33 @@ fn press(event: PointerEvent) {
 
 fn follow(event: PointerEvent) {
   @is_over_handle = handle_under(event) is not none
-  if @drag is some(held) and held.pointer == event.id {
-    held.aim(handles.drag_direction(held.from, on_chart(event)))
+  if edit @gesture is some(held) and held.pointer == event.id {
+    if held.start.distance_to(in_window(event)) > tap_reach { held.has_moved = true }
+    if held.is_current() and held.drags_from is some(from) {
+      session.aim(handles.drag_direction(from, on_chart(event)))
+    }
   }
 }
 
-fn cancel_drag(event: PointerEvent) {
-  if @drag is some(held) and held.pointer == event.id {
-    held.aim(none)
-    @drag = none
-  }
+fn let_go() {
+  held = @gesture.take() else return
+  if held.is_current() and held.drags_from is none and not held.has_moved { session.select(none) }
 }
 
-// A key may have picked another clump, or shown another month, since the drag began.
-fn Drag.aim(self, direction: Direction?) {
-  if session.shown_turn == @turn and session.selected == @clump { session.aim(direction) }
+fn take_back() {
+  held = @gesture.take() else return
+  if held.is_current() { session.restore(held.before) }
 }
+
+// A second finger may be anywhere on the page. One that only rests doesn't disturb a drag that's
+// under way.
+fn watch_for_pinches() {
+  window.on_pointerdown(
+    event => if not event.is_primary and @gesture?.has_moved == false { take_back() },
+    capture: true,
+  )
+  window.on_pointermove(event => if not event.is_primary { take_back() }, capture: true)
+}
+
+// A key may have picked another clump, or shown another month, since the gesture began.
+fn Gesture.is_current(self) -> Bool { session.is_showing(@before) and session.selected == @picked }
