@@ -150,3 +150,25 @@ test "the help says that hints aim for par" {
   tab.click("How to play")
   expect tab.has_text(css("dialog"), "Hints are free, and they aim for par.")
 }
+
+test "a hint agrees with a plan that takes another way to par" {
+  set_time_limit(120s)
+  tab = open_sky(8)
+  plan_in(tab, "February", "2 at Slow stop 22", "Inward")
+  expect hint(tab) == "Nudge the clump of 2 inward, as shown. It takes 3 nudges from here."
+  expect picked(tab) == "2 Inward"
+  plan_in(tab, "March", "2 at Steady stop 0", "Outward")
+  plan_in(tab, "July", "2 at Slow stop 4", "Inward")
+  for month in "December January February March April May June July".words() {
+    for button in ["Look at {month}", "Hint"] { tab.click(button) }
+    expect score(tab) == "0 nudges + 3 planned · par 3"
+    expect standings(tab) == ["On course", "On course", "On course"]
+  }
+}
+
+test "a hint still clears a planned nudge that can't lead to par" {
+  set_time_limit(120s)
+  tab = open_sky(12)
+  plan_in(tab, "February", "4 at Swift stop 9", "Outward")
+  expect hint(tab) == "Wait this month. It takes 5 nudges from here." and planned(tab) == ""
+}
