@@ -361,13 +361,13 @@ test "whatever is planned and whichever month is shown, following the hints wins
   for step in script { diary.take_step(edit plan, step) }
   var shown = plan.game.turn() + Int(month) % (level.puzzle.last_turn() + 1 - plan.game.turn())
   if plan.played_to(shown).outcome() == :won { return }
-  if hint_for(plan.played_to(shown), level.par) is some(:go_back(turn)) {
+  if plan.hint_on(shown, level.par) is some(:go_back(turn)) {
     plan.rewind(turn)
     shown = turn
   }
 
   for turn in shown..level.puzzle.last_turn() {
-    given = hint_for(plan.played_to(turn), level.par) else panic("the plan hasn't won yet")
+    given = plan.hint_on(turn, level.par) else panic("the plan hasn't won yet")
     expect given is :play(_, _)
     plan.adopt(turn, given)
     if looks.get(turn) != true { expect plan.play() }
@@ -375,4 +375,34 @@ test "whatever is planned and whichever month is shown, following the hints wins
 
   while plan.play() {}
   expect plan.game.outcome() == :won and plan.game.nudge_count() == level.par
+}
+
+// Follows every way to par from the month that `diary` has reached, and returns how many there are.
+fn try_hints_on_each_way(diary: Diary, plan: Plan, par: Int) -> Int {
+  (turn, spent) = (diary.made.size, diary.made.count(bump => bump is not none))
+  if turn == diary.goal.last_turn() { return 1 }
+  model = diary.months()[turn].0
+  (unplanned, left) = (plan.hint_on(turn, par), par - spent)
+  var bumps: List<Bump?> = [none], ways = 0
+  bumps.append(model.bumps().map(bump => some(bump)))
+  for bump in bumps {
+    var planned = copy plan
+    planned.set(turn, bump.map(nudge_of))
+    after = if bump is none { left } else { left - 1 }
+    if after >= 0 and model.next(bump).can_win(diary.goal, turn + 1, after) {
+      expect planned.hint_on(turn, par) == :play(bump.map(nudge_of), left)
+      ways += try_hints_on_each_way(Diary { ..diary, made: diary.made + [bump] }, planned, par)
+    } else {
+      expect planned.hint_on(turn, par) == unplanned
+    }
+  }
+
+  ways
+}
+
+test "a hint is the planned move just when the model can still win in par after it" {
+  set_time_limit(240s)
+  level = each(levels.charted)
+  start = Plan(Game(level.puzzle))
+  expect try_hints_on_each_way(Diary { goal: level.puzzle }, start, level.par) >= 1
 }

@@ -73,6 +73,9 @@ pub fn Plan.set(edit self, turn: Size, nudge: Nudge?) {
   @nudges[turn] = nudge
 }
 
+// The hint for a month, as if the plan had been played up to it.
+pub fn Plan.hint_on(self, turn: Size, par: Int) -> Hint? { hint_for(@played_to(turn), par) }
+
 // Plans what a hint says to do in that month. The later months are left alone, unless it says that
 // there's nothing more to do.
 pub fn Plan.adopt(edit self, turn: Size, hint: Hint) {
@@ -170,7 +173,7 @@ pub proof fn a_hint_leaves_par_in_reach_of_a_plan(
   par: Int,
 ) {
   require is_par(plan.game.puzzle, par) and plan.game.turn() <= shown <= plan.nudges.size
-  require hint_for(plan.played_to(shown), par) == hint and next.has_adopted(plan, shown, hint)
+  require plan.hint_on(shown, par) == hint and next.has_adopted(plan, shown, hint)
 
   spec reached = next.played_to(if hint is :go_back(turn) { turn } else { shown + 1 })
   claim if hint is :play(_, _) { reached.turn() == shown + 1 }
@@ -190,6 +193,23 @@ pub proof fn a_hint_leaves_par_in_reach_of_a_plan(
       prove reached.moves == seen.moves[..turn]
     }
   }
+}
+
+// If a plan wins in par, then in whichever month a hint is asked for, it's the plan's own move, and
+// every month turns out as it would have.
+pub proof fn a_hint_spoils_no_plan_that_wins_in_par(
+  plan: Plan,
+  next: Plan,
+  shown: Size,
+  hint: Hint,
+  par: Int,
+) {
+  require is_par(plan.game.puzzle, par) and plan.game.turn() <= shown < plan.nudges.size
+  require plan.forecast().outcome() == :won and plan.forecast().nudge_count() == par
+  require plan.hint_on(shown, par) == hint and next.has_adopted(plan, shown, hint)
+
+  claim hint is :play(move, _) and move == plan.forecast().moves[shown]
+  claim next.forecast().moves == plan.forecast().moves
 }
 
 // Two plans that are alike up to some month have the same moves and skies up to it.
