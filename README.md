@@ -47,7 +47,7 @@ In each month one clump may be nudged, then everything advances, then the giant 
 - The calendar, the promises, the score and the sentence about the next night forecast the whole plan. In the calendar, a nudge that's made is a dot, a planned one is its direction, and an idle one is struck through.
 - Months are played in order, each with its planned nudge. Only nudges that are made count for stars.
 - Going back turns the nudges that it takes back into planned ones, and keeps the rest of the plan. Start over clears the plan.
-- A hint is about the month shown, as if the plan had been played up to it, and is off where the plan has won. One to nudge or wait replaces that month's planned nudge, and "Just wait" clears the later ones too. One to go back changes nothing.
+- A hint is about the month shown, as if the plan had been played up to it, and is off where the plan has won. If that month's planned nudge can still lead to a win in par, the hint is that nudge, and the plan stays. Any other hint to nudge or wait replaces that month's planned nudge, and "Just wait" clears the later ones too. One to go back changes nothing.
 - The plan is saved with the sky's moves until it's won, and a sky opens on its present month.
 
 These must always hold:
@@ -55,6 +55,7 @@ These must always hold:
 - Playing a plan brings exactly the skies and showers that looking ahead showed, up to the first missed night, and costs exactly the nudges that it counted as planned.
 - Looking and planning never change a month that's been played, the nudges made, or any stars.
 - From any point, whatever is planned, following the hints wins in exactly par.
+- A hint never spoils a plan that wins in par.
 
 The ticket for planning left these open:
 
@@ -135,6 +136,8 @@ These rest on the checks in the next section.
 
 - There's a hint just when the game isn't won.
 - While par can be matched, a hint gives the next move of a win in exactly par, and the number of nudges left. Otherwise it names the latest month from which par can be matched.
+- If the month's planned move can lead to such a win, the hint is that move.
+- A hint in any month of a plan that wins in par is the plan's own move, and leaves every month's forecast as it was. It may clear idle nudges, which move nothing.
 - Following the hints every month wins in exactly par, whatever was planned. One hint isn't enough, since a nudge that's planned for a later month can still spoil it.
 - A hint changes only its own month of the plan, except that "Just wait" clears the later months too.
 
@@ -155,6 +158,7 @@ That the solver's moves win, and so a hint's, is checked on every call. So is th
 - The numbers in the table above, the crossings' stops, and the bearings by which the giant meets dust. The proofs take those as given. rules/model.tests has the rules again, in code of its own. It's compared with the game on every stop and nudge, wherever the giant is, and on random games and plans. Trying every move in it gives the pars of the first 40 skies.
 - That a sky's number always gives the same puzzle, which saved stars and games rely on. The start, nights and par of skies 1 to 40 are written out in rules/levels.tests.
 - That the solver and the making up of a sky finish, and pass those checks. Hints are followed to a win in par on the charted skies, after each single nudge off the best line, after random games in which the model says how far to go back, and from any month of random plans.
+- That a planned nudge which can't lead to par gets the same hint as no plan does. Every nudge is tried in each month of every way to par on the charted skies.
 - That dust arrives whole and on time just when it's in a ring, of all the dust on that ring's track.
 - The chart's layout. The crossings are where the drawn tracks cross. The clumps' numbers, the arrows and the landings are tested for every plan along the best lines of the first 40 skies, where no number is covered. Nor is one in random crowds of up to six clumps. A drag aims its clump at the track where it ends, from every stop.
 - That nothing covers a promised month, and no ring runs through a month, a number or a track's name, on those same best lines and in random crowds round a crossing. The canvas is read back for whole rings along three skies' best lines.

@@ -1,17 +1,21 @@
-import ./game { Game, is_par, the_past_stands }
+import ./game { Game, a_miss_is_final, is_par, the_past_stands }
 import ./sky { Nudge }
 import ./solver { cannot_win, no_win_after_a_miss, solve, wins_from }
 
 // `nudges_left` counts this move's nudge too.
 pub type Hint = play(move: Nudge?, nudges_left: Int) | go_back(turn: Size)
 
-// The next move of a win in par, which counts the nudges already made. If there's no such win, it's
-// the latest turn from which there was one.
-pub fn hint_for(game: Game, par: Int) -> Hint? {
+// The next move of a win in par, which counts the nudges already made, and is the planned move if
+// that will do. If there's no such win, it's the latest turn from which there was one.
+pub fn hint_for(game: Game, par: Int, planned: Nudge? = none) -> Hint? {
   claim if result is some(:play(move, nudges_left)) {
     game.nudge_count() + nudges_left <= par
       and leads_to_a_win(game, move, nudges_left)
       and cannot_win(game, nudges_left - 1)
+  }
+
+  claim if result is some(:play(move, nudges_left)) and leads_to_a_win(game, planned, nudges_left) {
+    move == planned
   }
 
   claim if result is some(:go_back(turn)) {
@@ -26,7 +30,9 @@ pub fn hint_for(game: Game, par: Int) -> Hint? {
 
   if game.outcome() == :won { return none }
   if solve(game, par - game.nudge_count()) is some(solved) {
-    return :play(solved.moves[game.turn()], solved.nudge_count() - game.nudge_count())
+    (found, nudges_left) = (solved.moves[game.turn()], solved.nudge_count() - game.nudge_count())
+    is_as_good = planned == found or can_win_after(game, planned, nudges_left)
+    return :play(if is_as_good { planned } else { found }, nudges_left)
   }
 
   var earlier = copy game
@@ -43,19 +49,37 @@ pub fn hint_for(game: Game, par: Int) -> Hint? {
   none
 }
 
+// `nudges` counts this move's nudge too.
+fn can_win_after(game: Game, move: Nudge?, nudges: Int) -> Bool {
+  claim result == leads_to_a_win(game, move, nudges)
+
+  var next = copy game
+  is_made = next.play(move)
+  prove every later: Game {
+    if wins_from(game, later, nudges) and later.moves.get(game.turn()) == some(move) { is_made }
+  } by {
+    if wins_from(game, later, nudges) {
+      a_miss_is_final(game, later)
+      the_past_stands(game, later, game.turn())
+    }
+  }
+
+  is_made and solve(next, if move is none { nudges } else { nudges - 1 }) is not none
+}
+
 // These three show that from any point in any game, following the hints wins in exactly par.
-pub proof fn there_is_always_a_hint(game: Game, par: Int) {
+pub proof fn there_is_always_a_hint(game: Game, par: Int, planned: Nudge?) {
   require is_par(game.puzzle, par) and game.outcome() != :won
-  claim if hint_for(game, par) returns given { given is not none }
+  claim if hint_for(game, par, planned: planned) returns given { given is not none }
 
   start = Game(game.puzzle)
   prove is_rewound(game, start) and can_match_par(start, par)
 }
 
 // `next` is the game once the player has done what the hint says.
-pub proof fn a_hint_leaves_par_in_reach(game: Game, next: Game, par: Int) {
+pub proof fn a_hint_leaves_par_in_reach(game: Game, next: Game, par: Int, planned: Nudge?) {
   require is_par(game.puzzle, par) and next.puzzle == game.puzzle
-  require match hint_for(game, par) {
+  require match hint_for(game, par, planned: planned) {
     some(:play(move, _)) => next.moves == game.moves + [move]
     some(:go_back(turn)) => next.moves == game.moves[..turn]
     none => false
@@ -66,10 +90,10 @@ pub proof fn a_hint_leaves_par_in_reach(game: Game, next: Game, par: Int) {
 }
 
 // While par is in reach, each hint is a move that can be made, and the months soon run out.
-pub proof fn the_hints_then_lead_on(game: Game, par: Int) {
+pub proof fn the_hints_then_lead_on(game: Game, par: Int, planned: Nudge?) {
   require is_par(game.puzzle, par) and can_match_par(game, par) and game.outcome() != :won
   claim game.outcome() == :playing and game.turn() < game.puzzle.last_turn()
-  claim if hint_for(game, par) returns given {
+  claim if hint_for(game, par, planned: planned) returns given {
     given is some(:play(move, nudges_left))
       and game.nudge_count() + nudges_left == par
       and if move is some(nudge) { game.sky().allows(nudge) }
@@ -78,8 +102,8 @@ pub proof fn the_hints_then_lead_on(game: Game, par: Int) {
   no_win_after_a_miss(game, par - game.nudge_count())
 }
 
-pub proof fn a_hinted_nudge_is_allowed(game: Game, par: Int) {
-  claim if hint_for(game, par) returns given {
+pub proof fn a_hinted_nudge_is_allowed(game: Game, par: Int, planned: Nudge?) {
+  claim if hint_for(game, par, planned: planned) returns given {
     if given is some(:play(some(nudge), _)) { game.sky().allows(nudge) }
   }
 

@@ -2,6 +2,7 @@
 import ./game { Game, is_par, replayed, the_past_stands }
 import ./hint { Hint, a_hinted_nudge_is_allowed, can_match_par, hint_for }
 import ./sky { Nudge }
+import ./solver { wins_from }
 
 // `nudges` has a place for each month before the last night's. It begins with the moves that have
 // been made, so going back is all that it takes to turn those into planned ones.
@@ -74,7 +75,10 @@ pub fn Plan.set(edit self, turn: Size, nudge: Nudge?) {
 }
 
 // The hint for a month, as if the plan had been played up to it.
-pub fn Plan.hint_on(self, turn: Size, par: Int) -> Hint? { hint_for(@played_to(turn), par) }
+pub fn Plan.hint_on(self, turn: Size, par: Int) -> Hint? {
+  game = @played_to(turn)
+  hint_for(game, par, planned: game.sky().move_for(@nudge_on(turn)))
+}
 
 // Plans what a hint says to do in that month. The later months are left alone, unless it says that
 // there's nothing more to do.
@@ -181,7 +185,7 @@ pub proof fn a_hint_leaves_par_in_reach_of_a_plan(
   claim if reached.outcome() == :won { reached.nudge_count() == par }
 
   seen = plan.played_to(shown)
-  a_hinted_nudge_is_allowed(seen, par)
+  a_hinted_nudge_is_allowed(seen, par, seen.sky().move_for(plan.nudge_on(shown)))
   match hint {
     :play(move, _) => {
       prove shown < plan.nudges.size
@@ -210,6 +214,19 @@ pub proof fn a_hint_spoils_no_plan_that_wins_in_par(
 
   claim hint is :play(move, _) and move == plan.forecast().moves[shown]
   claim next.forecast().moves == plan.forecast().moves
+
+  (seen, whole) = (plan.played_to(shown), plan.forecast())
+  planned = seen.sky().move_for(plan.nudge_on(shown))
+  the_past_stands(seen, whole, shown)
+  prove planned == whole.moves[shown]
+  prove wins_from(seen, whole, par - seen.nudge_count())
+  prove hint == :play(planned, par - seen.nudge_count())
+  prove if hint is :play(_, 0) {
+    every month in shown..whole.turn() { whole.moves[month] is none }
+  }
+
+  prove next.is_followed_by(whole)
+  later_plans_change_no_earlier_month(next, next, whole, next.forecast(), whole.turn())
 }
 
 // Two plans that are alike up to some month have the same moves and skies up to it.
