@@ -221,11 +221,7 @@ pub proof fn a_hint_spoils_no_plan_that_wins_in_par(
   prove planned == whole.moves[shown]
   prove wins_from(seen, whole, par - seen.nudge_count())
   prove hint == :play(planned, par - seen.nudge_count())
-  prove if hint is :play(_, 0) {
-    every month in shown..whole.turn() { whole.moves[month] is none }
-  }
 
-  prove next.is_followed_by(whole)
   later_plans_change_no_earlier_month(next, next, whole, next.forecast(), whole.turn())
 }
 
