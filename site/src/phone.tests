@@ -5,9 +5,12 @@ import ./playing { go_on, month_shown, open_game, open_sized, plan_storm, score,
 with test_tabs
 
 // `chart` is the width that the chart mustn't fall below.
-table Phone | width: Int | height: Int | chart: F64 {
-  upright   | 375        | 667         | 375.0
-  sideways  | 844        | 390         | 371.0
+table Phone      | width: Int | height: Int | chart: F64 {
+  upright        | 375        | 667         | 375.0
+  sideways       | 844        | 390         | 371.0
+  small_upright  | 360        | 640         | 340.0
+  short_sideways | 667        | 375         | 290.0
+  low_sideways   | 780        | 360         | 290.0
 }
 
 fn open_on(phone: Phone, has_touch: Bool, sky: Int) -> BrowserTab {
