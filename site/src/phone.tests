@@ -17,14 +17,19 @@ fn open_on(phone: Phone, has_touch: Bool, sky: Int) -> BrowserTab {
   open_sized(phone.width, phone.height, has_touch, sky)
 }
 
-fn Phone.shows(self, box: BoundingBox) -> Bool {
-  0.0 <= box.x <= F64(@width) - box.width and -0.5 <= box.y <= F64(@height) + 0.5 - box.height
+fn is_within(box: BoundingBox, width: Int, height: Int) -> Bool {
+  0.0 <= box.x <= F64(width) - box.width and -0.5 <= box.y <= F64(height) + 0.5 - box.height
+}
+
+fn expect_all_in_view(tab: BrowserTab, phone: Phone) {
+  expect_all_within(tab, phone.width, phone.height)
+  expect tab.bounding_box(css("#chart")).width >= phone.chart
 }
 
 // Scrolls down until the buttons are on the screen, and looks for the rest from there.
-fn expect_all_in_view(tab: BrowserTab, phone: Phone) {
+fn expect_all_within(tab: BrowserTab, width: Int, height: Int) {
   tools = tab.bounding_box(css(".tools"))
-  below = tools.y + tools.height - F64(phone.height)
+  below = tools.y + tools.height - F64(height)
   if below > 0.5 { tab.scroll_by(css(".tools"), 0.0, below) }
   for part in [
     "#chart",
@@ -34,10 +39,9 @@ fn expect_all_in_view(tab: BrowserTab, phone: Phone) {
     ".controls button",
   ] {
     boxes = tab.bounding_boxes(css(part))
-    expect not boxes.is_empty() and boxes.all(box => phone.shows(box))
+    expect not boxes.is_empty() and boxes.all(box => is_within(box, width, height))
   }
 
-  expect tab.bounding_box(css("#chart")).width >= phone.chart
   expect not tab.overflows_horizontally(css("html"))
   expect not tab.overflows_horizontally(css(".controls .primary"))
   expect not tab.overflows_horizontally(css(".onward"))
@@ -184,6 +188,31 @@ test "it all stays in view with one clump, through a fling, a win and a miss" {
   for _ in 0..3 { go_on(tab) }
   expect status(tab).starts_with("Mira was promised")
   expect_all_in_view(tab, phone)
+}
+
+test "it all fits any phone from the smallest of those up, with no button smaller than at 375 by 667" {
+  set_time_limit(240s)
+  tab = open_on(:upright, true, each(1, 9, 12))
+  for key in "] ] ] ] h".words() { tab.press(key) }
+  buttons = css(".controls button")
+  least = tab.bounding_boxes(buttons)
+  var sizes: List<(Int, Int)> = [(360, 640), (360, 800), (384, 690), (412, 732), (430, 932)]
+  for width in [667, 700, 740, 799, 800, 844, 932] {
+    for height in [360, 390, 430] { sizes.push((width, height)) }
+  }
+
+  for (width, height) in sizes {
+    tab.resize(width, height)
+    tab.scroll_by(css(".tools"), 0.0, -1000.0)
+    expect_all_within(tab, width, height)
+
+    // In a wider column, the icons go beside the words, as they do at 844 by 390.
+    if width < 800 {
+      expect every index, box in tab.bounding_boxes(buttons) {
+        box.width > least[index].width - 0.5 and box.height > least[index].height - 0.5
+      }
+    }
+  }
 }
 
 test "on a desktop, the calendar is still between the promises and the buttons" {
