@@ -36,7 +36,7 @@ In each month one clump may be nudged, then everything advances, then the giant 
 - A clump that's aimed at another is drawn beside it, on its new track.
 - Until its night comes, a promised month is written on its crossing, or on a tag beside it while something else is there. Dust that's on the move may pass over it.
 - Rings are all one size, and are drawn over everything else. A track's name slides along the track to keep clear of them and of the dust, and is left out for the moment that a moving ring goes by.
-- On a phone, the chart, the promises, the sentence about the move, the month that's shown and the buttons fit on the screen together. The calendar is below them.
+- On a phone, the chart, the promises, the sentence about the move, the month that's shown and the buttons fit on the screen together, once the title is scrolled away if need be. The calendar is below them. They fit upright at 360 by 640 and 375 by 667, and on its side at 667 by 375, 780 by 360 and 844 by 390. These are the sizes of the page, without the browser's bars. Upright, it takes a width of 360 or more and a height of 280 more than the width, so 320 by 568 doesn't fit. Sideways, it takes 667 by 360 or more. The chart shrinks to make room, and the buttons don't.
 - A sky has one saved game, so if two tabs play the same sky, the later move is the one that's kept.
 
 ### Looking ahead and planning
@@ -162,7 +162,7 @@ That the solver's moves win, and so a hint's, is checked on every call. So is th
 - That dust arrives whole and on time just when it's in a ring, of all the dust on that ring's track.
 - The chart's layout. The crossings are where the drawn tracks cross. The clumps' numbers, the arrows and the landings are tested for every plan along the best lines of the first 40 skies, where no number is covered. Nor is one in random crowds of up to six clumps. A drag aims its clump at the track where it ends, from every stop.
 - That nothing covers a promised month, and no ring runs through a month, a number or a track's name, on those same best lines and in random crowds round a crossing. The canvas is read back for whole rings along three skies' best lines.
-- That a phone shows all that a move needs, at 375 by 667 and 844 by 390, with from one clump to eight, and that sky 12's plan is laid out there with nothing moving. "Play to" fits beside the main button and moves no other, even with eight clumps and the longest months' names.
+- That a phone shows all that a move needs, at those five sizes, with from one clump to eight, and that sky 12's plan is laid out there with nothing moving. "Play to" fits beside the main button and moves no other, even with eight clumps and the longest months' names. One month of three skies is also tried at 26 sizes, up to 430 by 932 and 932 by 430.
 - That the page saves each change to a game or a plan, that the saved text reads back, as does a save from before there were plans, and that one tab's saves leave the stars and other skies' games that another has saved.
 - That the page shows the month that was asked for, and that its looking and planning play no month and change no stars.
 - That "Play to" carries on to its month and no further, however a shower is closed, and shows each kept promise once, in order, with its own words and picture. It's also tested with a miss, a reload, a held key and two tabs. The showers and the month that it stops on are compared with the model's, between random months of the charted skies.

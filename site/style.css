@@ -32,14 +32,18 @@ h2 { font-size: clamp(1.5rem, 2.4vw, 2.1rem); }
 dialog.roomy { width: min(44rem, 100% - 1.5rem); max-width: none; }
 button { touch-action: manipulation; }
 
+/* The buttons need the least column, so a narrow phone gives up its margins, or some of its chart. */
 .observatory {
+  --least-column: 21.9375rem;
+  --gutter: clamp(0.25rem, (100vw - var(--least-column)) / 2, 0.75rem);
+
   display: grid;
   grid-template-columns: minmax(0, 1fr);
   gap: 0.5rem;
   max-width: 42rem;
   background: none;
   margin: auto;
-  padding: 0.5rem 0.75rem 1.5rem;
+  padding: 0.5rem var(--gutter) 1.5rem;
 }
 
 .observatory > header, .heading {
@@ -57,7 +61,12 @@ button { touch-action: manipulation; }
 .score { font-size: 0.875rem; line-height: 1; text-align: end; }
 .score span { display: inline-block; }
 
-#chart { width: calc(100% + 1.5rem); max-width: none; margin-inline: -0.75rem; aspect-ratio: 1; }
+#chart {
+  width: calc(100% + 2 * var(--gutter));
+  max-width: none;
+  margin-inline: calc(-1 * var(--gutter));
+  aspect-ratio: 1;
+}
 
 /* On a phone, the promises, the chart and the controls have to fit on the screen together. */
 @media (max-width: 28rem) {
@@ -100,4 +109,28 @@ button { touch-action: manipulation; }
   .briefing { gap: 0.25rem; }
   .advice { font-size: 0.875rem; line-height: 1.2; }
   .controls { margin-block: 0.25rem 0.5rem; }
+}
+
+/* A smaller one has an upright phone's column, and its header is over the chart. */
+@media (35rem <= width < 50rem) and (max-height: 34rem) {
+  .observatory {
+    grid-template:
+      "header briefing" 2.75rem
+      "chart briefing" auto
+      "chart controls" auto
+      "chart calendar" 1fr / minmax(0, calc(100dvh - 2.75rem)) var(--least-column);
+    justify-content: center;
+    gap: 0 0.25rem;
+    max-width: none;
+    padding: 0 0.5rem 0.5rem 0;
+  }
+
+  .observatory > header { grid-area: header; gap: 0; padding-inline-start: 0.5rem; }
+  .observatory > header button { flex: none; }
+  h1 { font-size: 0.9rem; line-height: 1.1; }
+  .briefing { grid-area: briefing; gap: 0.25rem; }
+  .advice { font-size: 0.875rem; line-height: 1.2; }
+  .controls { grid-area: controls; margin-block: 0.25rem 0.5rem; }
+  .calendar { grid-area: calendar; }
+  #chart { grid-area: chart; align-self: start; position: sticky; inset-block-start: 0; width: 100%; margin: 0; }
 }

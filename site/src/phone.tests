@@ -194,7 +194,7 @@ test "it all fits any phone from the smallest of those up, with no button smalle
   set_time_limit(240s)
   tab = open_on(:upright, true, each(1, 9, 12))
   for key in "] ] ] ] h".words() { tab.press(key) }
-  buttons = css(".controls button")
+  buttons = css("header button, .controls button")
   least = tab.bounding_boxes(buttons)
   var sizes: List<(Int, Int)> = [(360, 640), (360, 800), (384, 690), (412, 732), (430, 932)]
   for width in [667, 700, 740, 799, 800, 844, 932] {

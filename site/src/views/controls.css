@@ -69,7 +69,7 @@
   }
 }
 
-@media (max-width: 28rem) {
+@media (max-width: 28rem), (35rem <= width < 50rem) and (max-height: 34rem) {
   [role="status"] { min-height: 3lh; }
 
   /* Five buttons only fit in the last row with their icons above their words. */

@@ -24,3 +24,8 @@ em { font-style: normal; font-weight: 600; color: var(--muted-foreground); }
 @media (max-width: 28rem), (max-height: 34rem) {
   li { padding-block: 0.2rem; line-height: 1.2; }
 }
+
+/* The window is wide, but the column is as narrow as an upright phone's. */
+@media (35rem <= width < 50rem) and (max-height: 34rem) {
+  span, em { font-size: 0.72rem; }
+}
