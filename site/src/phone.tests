@@ -1,6 +1,6 @@
 // What a player can see at one time on a phone, which is held upright or on its side.
 import test_tabs { BoundingBox, BrowserTab, css }
-import ./playing { go_on, month_shown, open_game, open_sized, plan_storm, score, status, storm }
+import ./playing { crowding, go_on, month_shown, open_game, open_sized, plan_storm, score, status, storm }
 
 with test_tabs
 
@@ -120,17 +120,6 @@ fn expect_side_by_side(tab: BrowserTab, first: Str, second: Str) {
   (left, right) = (tab.bounding_box(first), tab.bounding_box(second))
   expect left.y == right.y and left.x + left.width < right.x
 }
-
-// Each of these splits a clump or sets one up, until there are eight.
-const crowding = [
-  ("7 at Slow stop 16", "Inward"),
-  ("7 at Steady stop 15", "Inward"),
-  ("5 at Steady stop 0", "Outward"),
-  ("4 at Swift stop 7", "Outward"),
-  ("7 at Brisk stop 3", "Outward"),
-  ("4 at Brisk stop 0", "Outward"),
-  ("4 at Brisk stop 0", "Outward"),
-]
 
 test "it all stays in view, and the buttons stay put, as the dust is split up" {
   set_time_limit(120s)

@@ -120,3 +120,14 @@ pub fn open_storm_plan() -> BrowserTab {
   plan_storm(tab)
   tab
 }
+
+// On sky 29, each of these splits a clump or sets one up, until there are eight.
+pub const crowding = [
+  ("7 at Slow stop 16", "Inward"),
+  ("7 at Steady stop 15", "Inward"),
+  ("5 at Steady stop 0", "Outward"),
+  ("4 at Swift stop 7", "Outward"),
+  ("7 at Brisk stop 3", "Outward"),
+  ("4 at Brisk stop 0", "Outward"),
+  ("4 at Brisk stop 0", "Outward"),
+]
