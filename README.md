@@ -42,6 +42,7 @@ In each month one clump may be nudged, then everything advances, then the giant 
 ### Looking ahead and planning
 
 - Any month from this one to the last night's can be shown, as the plan would leave it, even past a night that would be missed. For a later month, the main button and its key return to this one. After a miss or a win, there's no looking ahead.
+- Earlier and Later stay put from month to month, on a phone, a tablet or a desktop. When the clumps fill their row, Inward and Outward move down beside the main button.
 - Each month but the last night's holds one planned nudge, which is a stop and a direction. It's shown picked and aimed, and picking another clump, or none, clears it.
 - A planned nudge moves whatever clump is then on its stop. If there's none, it's idle: the month is a wait, and the nudge isn't counted. It's kept until its month is played, and works again if dust returns.
 - The calendar, the promises, the score and the sentence about the next night forecast the whole plan. In the calendar, a nudge that's made is a dot, a planned one is its direction, and an idle one is struck through.
@@ -70,7 +71,7 @@ The ticket for planning left these open:
 - While you look ahead, "Play to May" is beside the main button, and its key is P. At other times there's no such button, and P does nothing.
 - It plays the months from this one up to the one shown, at once and without their motion. Each has its planned nudge, and the idle ones are dropped. The shown month's own nudge and the later ones stay planned. Undo still takes back one month at a time.
 - It pauses on each night whose promise is kept, and closing that shower carries on. The game is saved as far as that night, so a reload opens there, with the rest still planned, and plays no more.
-- On a phone, only the main button changes its size or place to make room for it. When the two share a row with Inward and Outward on an upright phone, their words are smaller and the arrow is left out.
+- Only the main button changes its size or place to make room for it. When the two share a narrow row with Inward and Outward, their words are smaller and the arrow is left out.
 
 These must always hold:
 
@@ -163,6 +164,7 @@ That the solver's moves win, and so a hint's, is checked on every call. So is th
 - The chart's layout. The crossings are where the drawn tracks cross. The clumps' numbers, the arrows and the landings are tested for every plan along the best lines of the first 40 skies, where no number is covered. Nor is one in random crowds of up to six clumps. A drag aims its clump at the track where it ends, from every stop.
 - That nothing covers a promised month, and no ring runs through a month, a number or a track's name, on those same best lines and in random crowds round a crossing. The canvas is read back for whole rings along three skies' best lines.
 - That a phone shows all that a move needs, at those five sizes, with from one clump to eight, and that sky 12's plan is laid out there with nothing moving. "Play to" fits beside the main button and moves no other, even with eight clumps and the longest months' names. One month of three skies is also tried at 26 sizes, up to 430 by 932 and 932 by 430.
+- That Earlier and Later stay put with up to eight clumps, at nine sizes of desktop and tablet.
 - That the page saves each change to a game or a plan, that the saved text reads back, as does a save from before there were plans, and that one tab's saves leave the stars and other skies' games that another has saved.
 - That the page shows the month that was asked for, and that its looking and planning play no month and change no stars.
 - That "Play to" carries on to its month and no further, however a shower is closed, and shows each kept promise once, in order, with its own words and picture. It's also tested with a miss, a reload, a held key and two tabs. The showers and the month that it stops on are compared with the model's, between random months of the charted skies.

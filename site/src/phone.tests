@@ -1,6 +1,8 @@
 // What a player can see at one time on a phone, which is held upright or on its side.
 import test_tabs { BoundingBox, BrowserTab, css }
-import ./playing { crowding, go_on, month_shown, open_game, open_sized, plan_storm, score, status, storm }
+import ./playing {
+  crowding, go_on, month_shown, open_game, open_sized, plan_storm, score, status, storm,
+}
 
 with test_tabs
 

@@ -1,6 +1,6 @@
 // Earlier and Later under a pointer that doesn't move, on a desktop or a tablet.
 import test_tabs { css, wait }
-import ./playing { crowding, month_shown, open_sized, plan_in, score }
+import ./playing { crowding, month_shown, open_sized, plan_in, score, status }
 
 with test_tabs
 
@@ -55,4 +55,20 @@ test "the tools stay put from a plan's first month to its last, with up to eight
   }
 
   expect counts == Set.of([3, 4, 5, 6, 8])
+}
+
+test "nor does the longest sentence move them, in the narrowest columns" {
+  set_time_limit(120s)
+  (width, height) = each((1024, 690), (449, 800))
+  tab = open_sized(width, height, true, 6)
+  for key in "h ] h ] h ] h ] h n".words() { tab.press(key) }
+  at_first = tab.bounding_box(css(".tools"))
+  var said = List<Text>()
+  while tab.is_enabled("Later") {
+    said.push(status(tab))
+    tab.press("]")
+    expect tab.bounding_box(css(".tools")) == at_first
+  }
+
+  expect said.any(it => it.contains("the giant will fling it"))
 }

@@ -1,11 +1,16 @@
+/* There are always three rows of buttons, so the last stays put. When the clumps fill the first, the
+   aims share the second with the main button, whose least width leaves room for just them. */
 .controls {
-  display: grid;
-  gap: 0.6rem;
+  display: flex;
+  flex-wrap: wrap;
+  gap: 0.6rem 0.35rem;
   padding: 0 0.9rem 0.5rem;
   border: 1px solid var(--border);
   border-radius: 14px;
   background: var(--card);
 }
+
+.month-shown, [role="status"], .tools { width: 100%; }
 
 .month-shown {
   border-radius: 0 0 8px 8px;
@@ -20,53 +25,49 @@
 /* This has room for its longest message, so that the buttons below it stay put. */
 [role="status"] { min-height: 2lh; font-size: 0.875rem; }
 
-.choices, .aims, .tools { display: flex; flex-wrap: wrap; gap: 0.35rem; }
-.clumps { display: contents; }
-.aims { margin-inline-start: auto; }
+.choices { display: contents; }
+.clumps { display: flex; gap: 0.35rem; min-width: 0; }
+.aims, .tools { display: flex; flex-wrap: wrap; gap: 0.35rem; }
+.aims { align-items: center; margin-inline-start: auto; }
 .tools { gap: 0; }
 .tools button { flex: auto; gap: 0.25rem; padding-inline: 0.25rem; }
 
 .choices button { height: 2.4rem; border: 1px solid #454f8a; background: transparent; }
 .choices button:enabled:hover { border-color: var(--foreground); }
 .choices button[aria-pressed="true"] { background: var(--foreground); color: var(--background); }
-.clump { width: 2.4rem; padding: 0; border-radius: 50%; font-weight: 700; }
+.clump { flex: 0 1 auto; width: 2.4rem; min-width: 0; padding: 0; border-radius: 50%; font-weight: 700; }
 
-.onward { display: flex; gap: 0.35rem; }
-.onward button { flex: 1; height: 2.9rem; font-size: 1rem; font-weight: 600; }
+.onward { display: flex; flex: 1 1 calc(100% - 12rem); gap: 0.35rem; }
+
+.onward button {
+  flex: 1;
+  height: auto;
+  min-height: 2.9rem;
+  padding: 0 0.25rem;
+  font-size: 1rem;
+  font-weight: 600;
+  line-height: 1.15;
+  white-space: normal;
+}
+
 #play-to { border: 1px solid var(--primary); background: transparent; color: var(--primary); }
 #play-to:hover { background: var(--accent); }
 
-/* A phone only has room for three rows of buttons. So when the clumps fill the first, the aims share
-   the second with the main button, whose least width leaves room for just them. */
 @media (max-width: 28rem), (max-height: 34rem) {
-  .controls { display: flex; flex-wrap: wrap; gap: 0.25rem; padding: 0 0.375rem 0.125rem; }
-  .month-shown, [role="status"], .tools { width: 100%; }
+  .controls { gap: 0.25rem; padding: 0 0.375rem 0.125rem; }
   .month-shown { line-height: 1.3; }
   [role="status"] { padding-inline: 0.25rem; line-height: 1.3; }
-  .choices { display: contents; }
-  .clumps { display: flex; gap: 0.25rem; min-width: 0; }
-  .clump { flex: 0 1 auto; min-width: 0; }
+  .clumps, .onward { gap: 0.25rem; }
+  .onward button { gap: 0.25rem; font-size: 0.9375rem; }
+}
 
-  .onward { flex: 1 1 calc(100% - 12rem); gap: 0.25rem; }
+/* "Play to" takes its room from the main button alone. Beside the aims, each has just enough for the
+   longest month's name. */
+.onward:has(#play-to) { container-type: inline-size; min-width: 9rem; }
 
-  .onward button {
-    gap: 0.25rem;
-    height: auto;
-    min-height: 2.9rem;
-    padding: 0 0.25rem;
-    font-size: 0.9375rem;
-    line-height: 1.15;
-    white-space: normal;
-  }
-
-  /* "Play to" takes its room from the main button alone. Beside the aims, each has just enough for
-     the longest month's name. */
-  .onward:has(#play-to) { container-type: inline-size; min-width: 9rem; }
-
-  @container (max-width: 14rem) {
-    .onward button { padding: 0; font-size: 0.8125rem; }
-    .back { display: none; }
-  }
+@container (max-width: 14.75rem) {
+  .onward button { padding: 0; font-size: 0.8125rem; }
+  .back { display: none; }
 }
 
 @media (max-width: 28rem), (35rem <= width < 50rem) and (max-height: 34rem) {
