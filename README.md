@@ -98,6 +98,16 @@ These must always hold:
 - Zooming never changes the plan.
 - One gesture never acts on both what was pressed and what took its place.
 
+## Known limits
+
+- A tab doesn't see a plan that another tab makes for the same sky. Changing its own plan replaces that one, and so does a hint to nudge or wait, even where the other plan wins in par. So the rule that a hint spoils no such plan is about one tab.
+- A tab doesn't say when its plan isn't being saved, as happens once another tab has played that sky on.
+- A reload during the last shower opens the sky afresh, since a game that's won isn't kept. Its stars are.
+- Start over can't be undone.
+- The arrow keys pick another clump, which clears the month's nudge. Coming back to the first clump doesn't restore it.
+- On a phone on its side, a shower doesn't name its friend, and its caption can run into the tent and the friends.
+- [ and ] are ignored when they're typed with Option or Ctrl+Alt, as on a German keyboard.
+
 ## What's proved
 
 The proofs are about the rules, in site/src/rules, and hold for every sky and every game. They share these gaps:
