@@ -116,7 +116,7 @@ pub proof fn a_hinted_nudge_is_allowed(game: Game, par: Int, planned: Nudge?) {
   }
 }
 
-spec fn leads_to_a_win(game: Game, move: Nudge?, nudges: Int) -> Bool {
+pub spec fn leads_to_a_win(game: Game, move: Nudge?, nudges: Int) -> Bool {
   any later: Game {
     wins_from(game, later, nudges) and later.moves.get(game.turn()) == some(move)
   }

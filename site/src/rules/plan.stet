@@ -1,6 +1,6 @@
 // A game, and the nudges that are planned for the months that it has still to play.
 import ./game { Game, is_par, replayed, the_past_stands }
-import ./hint { Hint, a_hinted_nudge_is_allowed, can_match_par, hint_for }
+import ./hint { Hint, a_hinted_nudge_is_allowed, can_match_par, hint_for, leads_to_a_win }
 import ./sky { Nudge }
 import ./solver { wins_from }
 
@@ -76,8 +76,12 @@ pub fn Plan.set(edit self, turn: Size, nudge: Nudge?) {
 
 // The hint for a month, as if the plan had been played up to it.
 pub fn Plan.hint_on(self, turn: Size, par: Int) -> Hint? {
-  game = @played_to(turn)
-  hint_for(game, par, planned: game.sky().move_for(@nudge_on(turn)))
+  claim if result is some(:play(move, nudges_left))
+      and @forecast().moves.get(turn) is some(planned) {
+    move == planned or not leads_to_a_win(@played_to(turn), planned, nudges_left)
+  }
+
+  hint_for(@played_to(turn), par, planned: @forecast().moves.get(turn) else none)
 }
 
 // Plans what a hint says to do in that month. The later months are left alone, unless it says that
@@ -185,7 +189,7 @@ pub proof fn a_hint_leaves_par_in_reach_of_a_plan(
   claim if reached.outcome() == :won { reached.nudge_count() == par }
 
   seen = plan.played_to(shown)
-  a_hinted_nudge_is_allowed(seen, par, seen.sky().move_for(plan.nudge_on(shown)))
+  a_hinted_nudge_is_allowed(seen, par, plan.forecast().moves.get(shown) else none)
   match hint {
     :play(move, _) => {
       prove shown < plan.nudges.size
@@ -216,12 +220,8 @@ pub proof fn a_hint_spoils_no_plan_that_wins_in_par(
   claim next.forecast().moves == plan.forecast().moves
 
   (seen, whole) = (plan.played_to(shown), plan.forecast())
-  planned = seen.sky().move_for(plan.nudge_on(shown))
-  the_past_stands(seen, whole, shown)
-  prove planned == whole.moves[shown]
   prove wins_from(seen, whole, par - seen.nudge_count())
-  prove hint == :play(planned, par - seen.nudge_count())
-
+  prove hint == :play(whole.moves[shown], par - seen.nudge_count())
   later_plans_change_no_earlier_month(next, next, whole, next.forecast(), whole.turn())
 }
 
