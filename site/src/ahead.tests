@@ -1,7 +1,7 @@
 // Looking at the months that are still to come.
 import random
 import test_tabs { css }
-import ./playing {
+import ./helpers/steps {
   choose_sky, go_on, month_shown, open_sky, picked, plan_first_nudge, plan_in, planned, score,
   standings, status, this_month,
 }

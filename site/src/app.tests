@@ -1,5 +1,5 @@
 import test_tabs { css, role }
-import ./playing {
+import ./helpers/steps {
   advance, choose_sky, open_game, pass_months, plan_first_nudge, score, showers, standings, status,
   this_month,
 }

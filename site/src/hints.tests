@@ -1,6 +1,6 @@
 // What the Hint button says and plans, once nudges have been spent.
 import test_tabs { BrowserTab, css }
-import ./playing {
+import ./helpers/steps {
   go_on, hint, nudge, open_game, open_sky, picked, plan_in, planned, score, standings, status,
   this_month,
 }

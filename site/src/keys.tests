@@ -1,5 +1,5 @@
 import test_tabs { wait }
-import ./playing { open_game, status, this_month }
+import ./helpers/steps { open_game, status, this_month }
 
 with test_tabs
 

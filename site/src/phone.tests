@@ -1,6 +1,6 @@
 // What a player can see at one time on a phone, which is held upright or on its side.
 import test_tabs { BoundingBox, BrowserTab, css }
-import ./playing {
+import ./helpers/steps {
   crowding, go_on, month_shown, open_game, open_sized, plan_storm, score, status, storm,
 }
 

@@ -1,6 +1,6 @@
 // Planning nudges, going back with them, and saving them.
 import test_tabs { BrowserTab, css, role }
-import ./playing {
+import ./helpers/steps {
   choose_sky, go_on, month_shown, nudge, open_sky, open_storm_plan, picked, plan_in, planned, score,
   showers, standings, status, this_month,
 }

@@ -1,6 +1,6 @@
 // Playing to the month that's shown, in one press.
 import test_tabs { BrowserTab, css, wait }
-import ./playing {
+import ./helpers/steps {
   close_shower, month_shown, nudge, open_game, open_sky, open_storm_plan, picked, plan_first_nudge,
   plan_in, planned, play_to, score, standings, status, this_month,
 }

@@ -1,11 +1,11 @@
 // Double clicks, double taps and held keys.
 import json
 import test_tabs { BoundingBox, BrowserTab, css, wait }
-import ./looking { on_screen, stop_point }
-import ./picture/point { Point }
-import ./playing {
+import ./helpers/pixels { on_screen, stop_point }
+import ./helpers/steps {
   choose_sky, month_shown, open_sized, open_sky, open_storm_plan, picked, plan_in, play_to, score,
 }
+import ./picture/point { Point }
 import ./rules/helpers { storm_plan }
 import ./rules/unfinished { Unfinished }
 

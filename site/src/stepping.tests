@@ -1,6 +1,6 @@
 // Earlier and Later under a pointer that doesn't move, on a desktop or a tablet.
 import test_tabs { css, wait }
-import ./playing { crowding, month_shown, open_sized, plan_in, score, status }
+import ./helpers/steps { crowding, month_shown, open_sized, plan_in, score, status }
 
 with test_tabs
 

@@ -1,10 +1,10 @@
 // Pinches and swipes, which aren't choices.
 import test_tabs { BrowserTab, css, wait }
-import ./looking { on_screen, stop_point }
+import ./helpers/pixels { on_screen, stop_point }
+import ./helpers/steps { open_sized, picked, plan_storm, score }
 import ./picture/chart
 import ./picture/handles
 import ./picture/point { Point }
-import ./playing { open_sized, picked, plan_storm, score }
 import ./rules/helpers { storm_plan }
 import ./rules/solver { possible_nudges }
 

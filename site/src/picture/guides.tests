@@ -1,7 +1,7 @@
 // These read the marks back from the page's own canvas.
 import test_tabs { BrowserTab, wait }
-import ../looking { color_at, colors_at, stop_point }
-import ../playing { choose_sky, open_game }
+import ../helpers/pixels { color_at, colors_at, stop_point }
+import ../helpers/steps { choose_sky, open_game }
 import ../rules/levels
 import ../rules/sky { Nudge }
 

@@ -1,6 +1,6 @@
 import test_tabs { BrowserTab, css, wait }
-import ../playing {
-  close_shower, advance, open_game, open_storm_plan, pass_months, plan_first_nudge, play_to,
+import ../helpers/steps {
+  advance, close_shower, open_game, open_storm_plan, pass_months, plan_first_nudge, play_to,
 }
 
 // Whether the canvas is lit along each bright trail of a still shower of that strength.

@@ -2,8 +2,8 @@
 import math { pi, tau }
 import test_tabs { BrowserTab, wait }
 import ../friends { Friend }
-import ../looking { color_at, colors_at, stop_point }
-import ../playing { choose_sky, go_on, open_game }
+import ../helpers/pixels { color_at, colors_at, stop_point }
+import ../helpers/steps { choose_sky, go_on, open_game }
 import ../rules/game { Game }
 import ../rules/helpers { best_line }
 import ../rules/hint { hint_for }

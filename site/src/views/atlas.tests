@@ -1,5 +1,5 @@
 import test_tabs { BrowserTab, css }
-import ../playing {
+import ../helpers/steps {
   choose_sky, open_game, pass_months, plan_first_nudge, score, status, this_month,
 }
 

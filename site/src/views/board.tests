@@ -1,10 +1,10 @@
 import test_tabs { BrowserTab, css, open_blank_tab, wait }
 import ../friends { Friend }
-import ../looking { color_at, on_screen, stop_point }
-import ../picture/bodies
-import ../playing {
+import ../helpers/pixels { color_at, on_screen, stop_point }
+import ../helpers/steps {
   advance, choose_sky, open_game, open_sky, plan_first_nudge, plan_in, planned, showers, status,
 }
+import ../picture/bodies
 import ../rules/giant { Giant }
 import ../rules/helpers { at, clump_at }
 import ../rules/sky { Nudge, Sky }

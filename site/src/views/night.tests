@@ -1,5 +1,5 @@
 import test_tabs { css, wait }
-import ../playing {
+import ../helpers/steps {
   advance, choose_sky, close_shower, month_shown, open_game, plan_first_nudge, standings, status,
   this_month,
 }

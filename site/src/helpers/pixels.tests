@@ -1,9 +1,9 @@
 // Reads the chart's pixels, for the page's tests.
 import test_tabs { BrowserTab, css }
-import ./picture/brush { Color, rgb }
-import ./picture/chart
-import ./picture/point { Point }
-import ./rules/tracks { Place, Track }
+import ../picture/brush { Color, rgb }
+import ../picture/chart
+import ../picture/point { Point }
+import ../rules/tracks { Place, Track }
 
 pub fn stop_point(track: Track, stop: Int) -> Point { chart.place_point(Place { track, stop }) }
 
