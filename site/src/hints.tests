@@ -1,8 +1,8 @@
 // What the Hint button says and plans, once nudges have been spent.
 import test_tabs { BrowserTab, css }
 import ./helpers/steps {
-  go_on, hint, nudge, open_game, open_sky, picked, plan_in, planned, score, standings, status,
-  this_month,
+  go_on, hint, nudge, open_game, open_sky, picked, plan_in, planned, play_rush_hour, rush_hour,
+  score, standings, status, this_month,
 }
 
 with test_tabs
@@ -41,10 +41,7 @@ test "after a miss, a hint goes back to before the nudge that cost par" {
 
 test "once par is overspent, a hint goes back no further than it has to" {
   set_time_limit(120s)
-  tab = open_sky(9)
-  nudge(tab, "6 at Steady stop 18", "Inward")
-  nudge(tab, "6 at Brisk stop 1", "Outward")
-  nudge(tab, "3 at Swift stop 1", "Outward")
+  tab = play_rush_hour()
   nudge(tab, "4 at Brisk stop 1", "Inward")
   expect this_month(tab) == "Aug" and score(tab) == "4 nudges · par 3"
   expect hint(tab) == "Par can't be matched from here. Go back to July."
@@ -95,11 +92,8 @@ test "a hint to go back leaves the plan alone, and one to just wait clears it" {
 test "hints plan one month after another with none played, and are off once the plan has won" {
   set_time_limit(120s)
   tab = open_sky(9)
-  for (left, clump, aim) in [
-    ("3 nudges", "6 at Steady stop 18", "Inward"),
-    ("2 nudges", "6 at Brisk stop 1", "Outward"),
-    ("1 nudge", "3 at Swift stop 1", "Outward"),
-  ] {
+  for index, left in ["3 nudges", "2 nudges", "1 nudge"] {
+    (_, clump, aim) = rush_hour[index]
     expect hint(tab).ends_with("It takes {left} from here.")
     for button in ["Clump of {clump}", aim] {
       expect tab.attribute(button, "aria-pressed") == "true"

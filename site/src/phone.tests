@@ -1,7 +1,7 @@
 // What a player can see at one time on a phone, which is held upright or on its side.
 import test_tabs { BoundingBox, BrowserTab, css }
 import ./helpers/steps {
-  crowding, go_on, month_shown, open_game, open_sized, plan_storm, score, status, storm,
+  crowding, go_on, month_shown, open_game, open_sized, plan_each, score, status, storm,
 }
 
 with test_tabs
@@ -103,7 +103,7 @@ test "Play to September fits beside Return to February, and moves no other butto
   set_time_limit(120s)
   phone = each(Phone.all)
   tab = open_on(phone, each(false, true), 12)
-  plan_storm(tab)
+  plan_each(tab, storm)
   tab.reload()
   tab.scroll_by(css(".tools"), 0.0, -1000.0)
   expect_all_in_view(tab, phone)

@@ -1,8 +1,8 @@
 // Planning nudges, going back with them, and saving them.
 import test_tabs { BrowserTab, css, role }
 import ./helpers/steps {
-  choose_sky, go_on, month_shown, nudge, open_sky, open_storm_plan, picked, plan_in, planned, score,
-  showers, standings, status, this_month,
+  choose_sky, go_on, month_shown, open_sky, open_storm_plan, picked, plan_in, planned,
+  play_rush_hour, score, showers, standings, status, this_month,
 }
 
 with test_tabs
@@ -94,14 +94,6 @@ test "an idle nudge is cleared by picking a clump, but not by aiming with none p
   expect planned(tab) == "inward"
   tab.click("Clump of 6 at Swift stop 6")
   expect planned(tab) == "" and picked(tab) == "6"
-}
-
-fn play_rush_hour() -> BrowserTab {
-  tab = open_sky(9)
-  nudge(tab, "6 at Steady stop 18", "Inward")
-  nudge(tab, "6 at Brisk stop 1", "Outward")
-  nudge(tab, "3 at Swift stop 1", "Outward")
-  tab
 }
 
 test "going back leaves the nudges planned, and Start over clears them" {

@@ -1,8 +1,8 @@
 // Playing to the month that's shown, in one press.
 import test_tabs { BrowserTab, css, wait }
 import ./helpers/steps {
-  close_shower, month_shown, nudge, open_game, open_sky, open_storm_plan, picked, plan_first_nudge,
-  plan_in, planned, play_to, score, standings, status, this_month,
+  close_shower, month_shown, nudge, open_game, open_sky, open_storm_plan, picked, plan_each,
+  plan_first_nudge, plan_in, planned, play_to, rush_hour, score, standings, status, this_month,
 }
 
 with test_tabs
@@ -113,9 +113,9 @@ test "an idle nudge on the way is dropped" {
 test "a shower in the month that was asked for is shown, and closing it plays no more" {
   set_time_limit(120s)
   tab = open_sky(9)
-  nudge(tab, "6 at Steady stop 18", "Inward")
-  plan_in(tab, "May", "6 at Brisk stop 1", "Outward")
-  plan_in(tab, "June", "3 at Swift stop 1", "Outward")
+  (_, clump, direction) = rush_hour[0]
+  nudge(tab, clump, direction)
+  plan_each(tab, rush_hour[1..])
   play_to(tab, "July")
   expect shower(tab) == "Mira: The Boötids, June 27. Earth runs through 6 grains of comet dust."
   close_shower(tab)

@@ -3,7 +3,8 @@ import json
 import test_tabs { BoundingBox, BrowserTab, css, wait }
 import ./helpers/pixels { on_screen, stop_point }
 import ./helpers/steps {
-  choose_sky, month_shown, open_sized, open_sky, open_storm_plan, picked, plan_in, play_to, score,
+  all_that_stands, choose_sky, month_shown, open_sized, open_sky, open_storm_plan, picked,
+  plan_each, play_to, rush_hour, score,
 }
 import ./picture/point { Point }
 import ./rules/helpers { storm_plan }
@@ -95,9 +96,7 @@ test "a double click or tap on a sky in the list leaves its plan whole" {
   set_time_limit(180s)
   (pointer, width, height) = each((Pointer.mouse, 1280, 800), (Pointer.finger, 375, 667))
   tab = open_sized(width, height, pointer == :finger, 9)
-  plan_in(tab, "April", "6 at Steady stop 18", "Inward")
-  plan_in(tab, "May", "6 at Brisk stop 1", "Outward")
-  plan_in(tab, "June", "3 at Swift stop 1", "Outward")
+  plan_each(tab, rush_hour)
   for gap in gaps {
     choose_sky(tab, 1)
     tab.click("Skies")
@@ -137,7 +136,7 @@ table Scene   | buttons: List<Text> {
 fn Scene.after(self, tab: BrowserTab, steps: fn()) -> (Text, Text?) {
   @reach(tab)
   steps()
-  (tab.screen(), tab.stored(:local, "games"))
+  all_that_stands(tab)
 }
 
 fn Scene.reach(self, tab: BrowserTab) {

@@ -1,7 +1,7 @@
 // Pinches and swipes, which aren't choices.
 import test_tabs { BrowserTab, css, wait }
 import ./helpers/pixels { on_screen, stop_point }
-import ./helpers/steps { open_sized, picked, plan_storm, score }
+import ./helpers/steps { all_that_stands, open_sized, picked, plan_each, score, storm }
 import ./picture/chart
 import ./picture/handles
 import ./picture/point { Point }
@@ -14,7 +14,7 @@ const empty_corner = Point { x: 100.0, y: 900.0 }
 
 fn open_storm_on_phone() -> BrowserTab {
   tab = open_sized(375, 667, true, 12)
-  plan_storm(tab)
+  plan_each(tab, storm)
   tab
 }
 
@@ -75,8 +75,6 @@ table Holding | turn: Size | buttons: List<Text> {
   picked      | 1          | ["Look at March", "Clump of 4 at Swift stop 2"]
   idle        | 5          | ["Look at June", "Clump of 16 at Swift stop 1", "Look at July"]
 }
-
-fn all_that_stands(tab: BrowserTab) -> (Text, Text?) { (tab.screen(), tab.stored(:local, "games")) }
 
 // Each place that a clump could be aimed at, each clump, and empty chart.
 fn Holding.spots(self) -> List<Point> {

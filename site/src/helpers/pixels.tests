@@ -4,6 +4,15 @@ import ../picture/brush { Color, rgb }
 import ../picture/chart
 import ../picture/point { Point }
 import ../rules/tracks { Place, Track }
+import ./steps { open_game }
+
+// With this many pixels, the middle of a thin line has the line's own color.
+pub fn open_sharp_game() -> BrowserTab {
+  tab = open_game()
+  tab.resize(1280, 800, pixel_ratio: 2.0)
+  tab.set_reduced_motion(true)
+  tab
+}
 
 pub fn stop_point(track: Track, stop: Int) -> Point { chart.place_point(Place { track, stop }) }
 

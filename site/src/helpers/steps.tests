@@ -93,6 +93,11 @@ pub fn picked(tab: BrowserTab) -> Text { tab.texts(css(".choices [aria-pressed=t
 
 pub fn month_shown(tab: BrowserTab) -> Text { tab.texts(css(".month-shown")).join("") }
 
+// What the page shows, and the games and plans that it has saved.
+pub fn all_that_stands(tab: BrowserTab) -> (Text, Text?) {
+  (tab.screen(), tab.stored(:local, "games"))
+}
+
 // Looks at a month, and plans its nudge.
 pub fn plan_in(tab: BrowserTab, month: Str, clump: Str, direction: Str) {
   for button in ["Look at {month}", "Clump of {clump}", direction] { tab.click(button) }
@@ -100,6 +105,25 @@ pub fn plan_in(tab: BrowserTab, month: Str, clump: Str, direction: Str) {
 
 pub fn play_to(tab: BrowserTab, month: Str) {
   for button in ["Look at {month}", "Play to {month}"] { tab.click(button) }
+}
+
+// Each nudge is a month, a clump and a direction.
+pub fn plan_each(tab: BrowserTab, nudges: [(Str, Str, Str)]) {
+  for (month, clump, direction) in nudges { plan_in(tab, month, clump, direction) }
+}
+
+// A win in par on sky 9, with a nudge in each of its first three months.
+pub const rush_hour = [
+  ("April", "6 at Steady stop 18", "Inward"),
+  ("May", "6 at Brisk stop 1", "Outward"),
+  ("June", "3 at Swift stop 1", "Outward"),
+]
+
+// Makes those nudges, which brings it to July.
+pub fn play_rush_hour() -> BrowserTab {
+  tab = open_sky(9)
+  for (_, clump, direction) in rush_hour { nudge(tab, clump, direction) }
+  tab
 }
 
 // A win in par on sky 12.
@@ -111,13 +135,9 @@ pub const storm = [
   ("November", "8 at Steady stop 13", "Inward"),
 ]
 
-pub fn plan_storm(tab: BrowserTab) {
-  for (month, clump, direction) in storm { plan_in(tab, month, clump, direction) }
-}
-
 pub fn open_storm_plan() -> BrowserTab {
   tab = open_sky(12)
-  plan_storm(tab)
+  plan_each(tab, storm)
   tab
 }
 

@@ -1,19 +1,11 @@
 // These read the marks back from the page's own canvas.
 import test_tabs { BrowserTab, wait }
-import ../helpers/pixels { color_at, colors_at, stop_point }
-import ../helpers/steps { choose_sky, open_game }
+import ../helpers/pixels { color_at, colors_at, open_sharp_game, stop_point }
+import ../helpers/steps { choose_sky }
 import ../rules/levels
 import ../rules/sky { Nudge }
 
 with test_tabs
-
-// With this many pixels, the middle of a thin line has the line's own color.
-fn open_sharp_game() -> BrowserTab {
-  tab = open_game()
-  tab.resize(1280, 800, pixel_ratio: 2.0)
-  tab.set_reduced_motion(true)
-  tab
-}
 
 // On the first sky, this splits the clump into 3 on Swift stop 9, and 2 on Brisk stop 13.
 fn aim_at_the_giant(tab: BrowserTab) {

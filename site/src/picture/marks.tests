@@ -1,3 +1,4 @@
+import ../helpers/pixels { stop_point }
 import ../rules/earth { Month }
 import ../rules/giant { Giant }
 import ../rules/helpers { at, best_line, clump_at }
@@ -11,8 +12,6 @@ import ./plans { Plan, Spot, crowd_at, plans_in }
 fn plans_on(number: Int) -> List<Plan> {
   best_line(levels.numbered(number)).flat_map(game => plans_in(game.sky()))
 }
-
-fn stop_point(track: Track, stop: Int) -> Point { chart.place_point(at(track, stop)) }
 
 fn numeral(track: Track, stop: Int, grains: Int) -> Numeral {
   Numeral { at: stop_point(track, stop), grains }

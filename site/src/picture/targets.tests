@@ -2,8 +2,8 @@
 import math { pi, tau }
 import test_tabs { BrowserTab, wait }
 import ../friends { Friend }
-import ../helpers/pixels { color_at, colors_at, stop_point }
-import ../helpers/steps { choose_sky, go_on, open_game }
+import ../helpers/pixels { color_at, colors_at, open_sharp_game, stop_point }
+import ../helpers/steps { choose_sky, go_on }
 import ../rules/game { Game }
 import ../rules/helpers { best_line }
 import ../rules/hint { hint_for }
@@ -17,14 +17,6 @@ import ./point { Point }
 import ./signs { Name, Signs }
 
 with test_tabs
-
-// With this many pixels, the middle of a thin line has the line's own color.
-fn open_sharp_game() -> BrowserTab {
-  tab = open_game()
-  tab.resize(1280, 800, pixel_ratio: 2.0)
-  tab.set_reduced_motion(true)
-  tab
-}
 
 fn signs_of(game: Game, nudge: Nudge?) -> Signs {
   (puzzle, turn, sky, selected) = (game.puzzle, game.turn(), game.sky(), nudge?.from)
