@@ -2,8 +2,8 @@
 import random
 import test_tabs { css }
 import ./helpers/steps {
-  choose_sky, go_on, month_shown, open_sky, picked, plan_first_nudge, plan_in, planned, score,
-  standings, status, this_month,
+  choose_sky, month_shown, open_sky, picked, plan_first_nudge, plan_in, planned, play_unwatched,
+  score, standings, status, this_month,
 }
 
 with test_tabs
@@ -49,7 +49,7 @@ test "there's no looking ahead after a miss or a win" {
   set_time_limit(120s)
   (tab, wins) = (open_sky(1), each(false, true))
   if wins { plan_first_nudge(tab) }
-  for _ in 0..(if wins { 4 } else { 1 }) { go_on(tab) }
+  for _ in 0..(if wins { 4 } else { 1 }) { play_unwatched(tab) }
   tab.press("]")
   expect month_shown(tab) == (if wins { "It's August" } else { "It's May" })
   expect tab.is_disabled("Earlier") and tab.is_disabled("Later")
@@ -60,7 +60,7 @@ test "going back, or choosing the sky again, stops looking ahead and keeps the p
   set_time_limit(120s)
   tab = open_sky(1)
   plan_first_nudge(tab)
-  go_on(tab)
+  play_unwatched(tab)
   plan_in(tab, "June", "5 at Brisk stop 1", "Inward")
   choose_sky(tab, 1)
   expect month_shown(tab) == "It's May"

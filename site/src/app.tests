@@ -1,7 +1,7 @@
 import test_tabs { css, role }
 import ./helpers/steps {
-  advance, choose_sky, open_game, pass_months, plan_first_nudge, score, showers, standings, status,
-  this_month,
+  choose_sky, close_shower, open_game, plan_first_nudge, play_and_watch, score, showers, standings,
+  status, this_month,
 }
 
 with test_tabs
@@ -46,7 +46,7 @@ test "a nudge into the giant's path says what will come of it" {
 
 test "a missed night stops the game until it's undone" {
   tab = open_game()
-  advance(tab)
+  play_and_watch(tab)
   expect standings(tab)[0] == "Missed"
   expect status(tab).starts_with("Mira was promised 3 grains, and none fell.")
   expect tab.is_disabled("Clump of 3 at Steady stop 3")
@@ -58,7 +58,7 @@ test "going back in the calendar returns the nudges made since" {
   tab = open_game()
   tab.click("Clump of 3 at Steady stop 1")
   tab.click("Inward")
-  advance(tab)
+  play_and_watch(tab)
   expect score(tab) == "1 nudge · par 1" and tab.is_visible(role(:img, "A nudge in April"))
   tab.click("Go back to April")
   expect score(tab) == "0 nudges + 1 planned · par 1"
@@ -83,7 +83,7 @@ test "a hint says when to wait, and when it's too late" {
   tab.click("Hint")
   expect status(tab) == "Wait this month. It takes 1 nudge from here."
   expect tab.is_visible("Wait until September")
-  pass_months(tab, 4)
+  play_and_watch(tab, months: 4)
   tab.click("Hint")
   expect status(tab) == "Par can't be matched from here. Go back to October."
   tab.click("Go back to October")
@@ -94,18 +94,18 @@ test "a wasted nudge can be put right against the hint, and the win counts both"
   set_time_limit(120s)
   tab = open_game()
   plan_first_nudge(tab)
-  advance(tab)
-  tab.click("Back to the chart")
+  play_and_watch(tab)
+  close_shower(tab)
   tab.click("Hint")
   expect status(tab) == "Just wait. Everything is on course."
   tab.click("Clump of 5 at Brisk stop 13")
   tab.click("Outward")
-  advance(tab)
+  play_and_watch(tab)
   tab.click("Hint")
   expect status(tab) == "Par can't be matched from here. Go back to May."
   tab.click("Clump of 5 at Steady stop 1")
   tab.click("Inward")
-  pass_months(tab, 2)
+  play_and_watch(tab, months: 2)
   expect tab.texts(css(".verdict p"))
     == ["Three promises kept, with 3 nudges. It can be done in 1."]
 }
@@ -115,7 +115,7 @@ test "after a nudge that can't be put right, a hint names the month that it was 
   choose_sky(tab, 2)
   tab.click("Clump of 2 at Swift stop 8")
   tab.click("Outward")
-  pass_months(tab, 2)
+  play_and_watch(tab, months: 2)
   tab.click("Hint")
   expect status(tab) == "Par can't be matched from here. Go back to August."
   tab.click("Go back to August")
@@ -127,11 +127,11 @@ test "missing the last night names its friend, and saves no stars" {
   set_time_limit(120s)
   tab = open_game()
   plan_first_nudge(tab)
-  pass_months(tab, 3)
-  tab.click("Back to the chart")
+  play_and_watch(tab, months: 3)
+  close_shower(tab)
   tab.click("Clump of 8 at Swift stop 0")
   tab.click("Outward")
-  advance(tab)
+  play_and_watch(tab)
   expect status(tab).starts_with("Juno was promised 8 grains, and none fell.")
   expect standings(tab) == ["Kept", "Kept", "Missed"]
   tab.click("Skies")
@@ -163,11 +163,11 @@ test "a shower that's too faint is forecast as such, and then misses" {
   set_time_limit(120s)
   tab = open_game()
   choose_sky(tab, 12)
-  pass_months(tab, 4)
+  play_and_watch(tab, months: 4)
   tab.click("Clump of 4 at Swift stop 1")
   tab.click("Outward")
   expect standings(tab)[0] == "Too faint"
-  advance(tab)
+  play_and_watch(tab)
   expect status(tab).starts_with("Mira was promised 16 grains, and only 4 fell.")
 }
 

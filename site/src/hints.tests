@@ -1,8 +1,8 @@
 // What the Hint button says and plans, once nudges have been spent.
 import test_tabs { BrowserTab, css }
 import ./helpers/steps {
-  go_on, hint, nudge, open_game, open_sky, picked, plan_in, planned, play_rush_hour, rush_hour,
-  score, standings, status, this_month,
+  hint, nudge, open_game, open_sky, picked, plan_in, planned, play_rush_hour, play_unwatched,
+  rush_hour, score, standings, status, this_month,
 }
 
 with test_tabs
@@ -23,7 +23,7 @@ test "after a nudge that costs par, a hint says to go back, and the hints then e
   expect hint(tab) == "Wait this month. It takes 5 nudges from here."
   for _ in 0..10 {
     tab.click("Hint")
-    go_on(tab)
+    play_unwatched(tab)
   }
 
   expect score(tab) == "5 nudges · par 5"
@@ -34,7 +34,7 @@ test "after a miss, a hint goes back to before the nudge that cost par" {
   set_time_limit(120s)
   tab = open_sky(12)
   nudge(tab, "12 at Brisk stop 3", "Inward")
-  for _ in 0..4 { go_on(tab) }
+  for _ in 0..4 { play_unwatched(tab) }
   expect this_month(tab) == "Jul" and status(tab).starts_with("Mira was promised 16 grains")
   expect hint(tab) == "Par can't be matched from here. Go back to February."
 }
@@ -53,7 +53,7 @@ test "a hint says to go back though waiting would win, and can be ignored for fe
   nudge(tab, "3 at Steady stop 1", "Outward")
   nudge(tab, "3 at Slow stop 2", "Inward")
   expect hint(tab) == "Par can't be matched from here. Go back to May."
-  for _ in 0..2 { go_on(tab) }
+  for _ in 0..2 { play_unwatched(tab) }
   expect this_month(tab) == "Aug" and score(tab) == "2 nudges · par 1"
   expect_stars(tab, "1, First Light", 2)
 
@@ -66,7 +66,7 @@ test "a hint says to go back though waiting would win, and can be ignored for fe
 test "neither of two ways to par is sent back" {
   set_time_limit(120s)
   tab = open_sky(11)
-  go_on(tab)
+  play_unwatched(tab)
   expect hint(tab).ends_with("It takes 4 nudges from here.")
   tab.click("Undo")
   nudge(tab, "7 at Brisk stop 13", "Outward")

@@ -1,7 +1,7 @@
 // What a player can see at one time on a phone, which is held upright or on its side.
 import test_tabs { BoundingBox, BrowserTab, css }
 import ./helpers/steps {
-  crowding, go_on, month_shown, open_game, open_sized, plan_each, score, status, storm,
+  crowding, month_shown, open_game, open_sized, plan_each, play_unwatched, score, status, storm,
 }
 
 with test_tabs
@@ -137,7 +137,7 @@ test "it all stays in view, and the buttons stay put, as the dust is split up" {
     }
 
     expect tab.bounding_box(css(".tools")) == before
-    go_on(tab)
+    play_unwatched(tab)
   }
 
   expect tab.count(css(".clump")) == 8
@@ -170,13 +170,13 @@ test "it all stays in view with one clump, through a fling, a win and a miss" {
 
     said.push(status(tab))
     expect_all_in_view(tab, phone)
-    go_on(tab)
+    play_unwatched(tab)
   }
 
   expect said.any(it => it.contains("the giant will fling it")) and tab.is_visible("Next sky")
   expect_all_in_view(tab, phone)
   tab.click("Start over")
-  for _ in 0..3 { go_on(tab) }
+  for _ in 0..3 { play_unwatched(tab) }
   expect status(tab).starts_with("Mira was promised")
   expect_all_in_view(tab, phone)
 }
@@ -223,7 +223,7 @@ test "Start over doesn't move under a finger as the number of clumps changes" {
     counts.add(tab.count(css(".clump")))
     heights.add(tab.bounding_box(css(".controls")).height.to_int_clamped(0))
     tab.click("Hint")
-    go_on(tab)
+    play_unwatched(tab)
   }
 
   expect counts.size > 1 and heights.size == 1

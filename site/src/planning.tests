@@ -1,8 +1,9 @@
 // Planning nudges, going back with them, and saving them.
 import test_tabs { BrowserTab, css, role }
 import ./helpers/steps {
-  choose_sky, go_on, month_shown, open_sky, open_storm_plan, picked, plan_in, planned,
-  play_rush_hour, score, showers, standings, status, this_month,
+  choose_sky, close_any_shower, close_shower, month_shown, open_sky, open_storm_plan, picked,
+  plan_in, planned, play_rush_hour, play_unwatched, press_main_button, score, showers, standings,
+  status, this_month,
 }
 
 with test_tabs
@@ -35,8 +36,8 @@ test "a whole plan earns nothing until it's played, and then brings what it fore
 
   var seen = List<Text>()
   for _ in 0..10 {
-    if tab.is_visible("Back to the chart") { tab.click("Back to the chart") }
-    tab.click(css("#advance"))
+    close_any_shower(tab)
+    press_main_button(tab)
     seen.append(tab.texts(css(".strength")))
   }
 
@@ -71,7 +72,7 @@ fn reach_idle_january() -> BrowserTab {
   plan_in(tab, "December", "6 at Swift stop 3", "Outward")
   plan_in(tab, "January", "6 at Brisk stop 6", "Inward")
   clear(tab, "December")
-  go_on(tab)
+  play_unwatched(tab)
   expect status(tab) == "No dust is here for the planned nudge." and picked(tab) == ""
   tab
 }
@@ -82,7 +83,8 @@ test "an idle nudge's month is a wait, and playing it drops the nudge" {
   tab.click("Wait until February")
   expect tab.is_visible("Earth runs through 5 grains of comet dust.")
   expect tab.has_text(css(".remark"), "Mira") and score(tab) == "0 nudges · par 2"
-  for button in ["Back to the chart", "Go back to December"] { tab.click(button) }
+  close_shower(tab)
+  tab.click("Go back to December")
   plan_in(tab, "December", "6 at Swift stop 3", "Outward")
   expect score(tab) == "0 nudges + 1 planned · par 2" and planned(tab) == "outward"
 }
@@ -115,7 +117,7 @@ test "nudges that are undone to the first month outlast a reload, and are made a
   for _ in 0..3 { tab.click("Undo") }
   tab.reload()
   expect score(tab) == "0 nudges + 3 planned · par 3" and picked(tab) == "6 Inward"
-  for _ in 0..3 { go_on(tab) }
+  for _ in 0..3 { play_unwatched(tab) }
   expect this_month(tab) == "Jul" and score(tab) == "3 nudges · par 3" and planned(tab) == ""
 }
 

@@ -2,7 +2,8 @@
 import test_tabs { BrowserTab, css, wait }
 import ./helpers/steps {
   close_shower, month_shown, nudge, open_game, open_sky, open_storm_plan, picked, plan_each,
-  plan_first_nudge, plan_in, planned, play_to, rush_hour, score, standings, status, this_month,
+  plan_first_nudge, plan_in, planned, play_to, press_main_button, rush_hour, score, standings,
+  status, this_month,
 }
 
 with test_tabs
@@ -86,7 +87,7 @@ test "a reload during a shower opens on that night, and plays no more" {
   tab.click("Close")
 
   // Nor does closing the next shower take up the old request.
-  tab.click(css("#advance"))
+  press_main_button(tab)
   expect shower(tab) == theos_storm
   close_shower(tab)
   expect shower(tab) is none and month_shown(tab) == "It's August"

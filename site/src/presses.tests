@@ -139,6 +139,7 @@ fn Scene.after(self, tab: BrowserTab, steps: fn()) -> (Text, Text?) {
   all_that_stands(tab)
 }
 
+// The buttons are pressed by Enter, which is never half of a double press.
 fn Scene.reach(self, tab: BrowserTab) {
   var games = Unfinished {}
   games.keep(12, storm_plan())

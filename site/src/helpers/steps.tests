@@ -7,59 +7,12 @@ pub fn open_game() -> BrowserTab {
   tab
 }
 
-pub fn advance(tab: BrowserTab) {
-  tab.click(css("#advance"))
-  wait(2s)
-}
-
-pub fn plan_first_nudge(tab: BrowserTab) {
-  tab.click("Clump of 3 at Steady stop 1")
-  tab.click("Outward")
-}
-
-pub fn standings(tab: BrowserTab) -> List<Text> { tab.texts(css(".promises em")) }
-
-pub fn showers(tab: BrowserTab) -> Text { tab.texts(css(".calendar .shower")).join(" ") }
-
-pub fn this_month(tab: BrowserTab) -> Text { tab.texts(css("[aria-current=true] .month")).join("") }
-
-pub fn status(tab: BrowserTab) -> Text { tab.texts(css(".controls [role=status]")).join("") }
-
-pub fn score(tab: BrowserTab) -> Text { tab.texts(css(".score")).join("") }
-
-// Advances by that many months, and comes back from any shower but the last month's.
-pub fn pass_months(tab: BrowserTab, months: Int) {
-  for _ in 0..months {
-    if tab.is_visible("Back to the chart") { tab.click("Back to the chart") }
-    advance(tab)
-  }
-}
-
 pub fn choose_sky(tab: BrowserTab, number: Int) {
   tab.click("Skies")
   tab.click(css("[aria-label^='Sky {number},']"))
 }
 
-// No time passes between a test's clicks, so without the waits this could be half of a double
-// click.
-pub fn close_shower(tab: BrowserTab) {
-  wait(1s)
-  tab.click("Back to the chart")
-  wait(1s)
-}
-
-// Makes the planned move, and comes back from any shower. It's for a tab with reduced motion.
-pub fn go_on(tab: BrowserTab) {
-  tab.click(css("#advance"))
-  if tab.is_visible("Back to the chart") { close_shower(tab) }
-}
-
-pub fn nudge(tab: BrowserTab, clump: Str, direction: Str) {
-  tab.click("Clump of {clump}")
-  tab.click(direction)
-  go_on(tab)
-}
-
+// This and `open_sized` ask for reduced motion, so a month is over as soon as it's played.
 pub fn open_sky(number: Int) -> BrowserTab {
   tab = open_game()
   tab.set_reduced_motion(true)
@@ -80,10 +33,72 @@ pub fn open_sized(width: Int, height: Int, has_touch: Bool, sky: Int) -> Browser
   tab
 }
 
+// Plays this month with its planned nudge, and waits for nothing.
+pub fn press_main_button(tab: BrowserTab) { tab.click(css("#advance")) }
+
+// Waits out each month's motion. The last month's shower is left showing, and the others are
+// closed.
+pub fn play_and_watch(tab: BrowserTab, months: Int = 1) {
+  for done in 0..months {
+    if done > 0 { close_any_shower(tab) }
+    press_main_button(tab)
+    wait(2s)
+  }
+}
+
+// Plays a month in a tab with reduced motion, and closes any shower.
+pub fn play_unwatched(tab: BrowserTab) {
+  press_main_button(tab)
+  close_any_shower(tab)
+}
+
+// Click "Back to the chart" only through this, unless a double click is meant. No time passes
+// between a test's clicks, so without the waits it could be either half of one.
+pub fn close_shower(tab: BrowserTab) {
+  wait(1s)
+  tab.click("Back to the chart")
+  wait(1s)
+}
+
+pub fn close_any_shower(tab: BrowserTab) {
+  if tab.is_visible("Back to the chart") { close_shower(tab) }
+}
+
+// Aims a clump in this month, and plays it unwatched.
+pub fn nudge(tab: BrowserTab, clump: Str, direction: Str) {
+  tab.click("Clump of {clump}")
+  tab.click(direction)
+  play_unwatched(tab)
+}
+
+pub fn play_to(tab: BrowserTab, month: Str) {
+  for button in ["Look at {month}", "Play to {month}"] { tab.click(button) }
+}
+
+// Looks at a month, and plans its nudge.
+pub fn plan_in(tab: BrowserTab, month: Str, clump: Str, direction: Str) {
+  for button in ["Look at {month}", "Clump of {clump}", direction] { tab.click(button) }
+}
+
+// Each nudge is a month, a clump and a direction.
+pub fn plan_each(tab: BrowserTab, nudges: [(Str, Str, Str)]) {
+  for (month, clump, direction) in nudges { plan_in(tab, month, clump, direction) }
+}
+
 pub fn hint(tab: BrowserTab) -> Text {
   tab.click("Hint")
   status(tab)
 }
+
+pub fn standings(tab: BrowserTab) -> List<Text> { tab.texts(css(".promises em")) }
+
+pub fn showers(tab: BrowserTab) -> Text { tab.texts(css(".calendar .shower")).join(" ") }
+
+pub fn this_month(tab: BrowserTab) -> Text { tab.texts(css("[aria-current=true] .month")).join("") }
+
+pub fn status(tab: BrowserTab) -> Text { tab.texts(css(".controls [role=status]")).join("") }
+
+pub fn score(tab: BrowserTab) -> Text { tab.texts(css(".score")).join("") }
 
 // The directions of the planned nudges in the calendar, from first to last.
 pub fn planned(tab: BrowserTab) -> Text { tab.texts(css(".planned")).join(" ") }
@@ -98,18 +113,10 @@ pub fn all_that_stands(tab: BrowserTab) -> (Text, Text?) {
   (tab.screen(), tab.stored(:local, "games"))
 }
 
-// Looks at a month, and plans its nudge.
-pub fn plan_in(tab: BrowserTab, month: Str, clump: Str, direction: Str) {
-  for button in ["Look at {month}", "Clump of {clump}", direction] { tab.click(button) }
-}
-
-pub fn play_to(tab: BrowserTab, month: Str) {
-  for button in ["Look at {month}", "Play to {month}"] { tab.click(button) }
-}
-
-// Each nudge is a month, a clump and a direction.
-pub fn plan_each(tab: BrowserTab, nudges: [(Str, Str, Str)]) {
-  for (month, clump, direction) in nudges { plan_in(tab, month, clump, direction) }
+// A win in par on sky 1.
+pub fn plan_first_nudge(tab: BrowserTab) {
+  tab.click("Clump of 3 at Steady stop 1")
+  tab.click("Outward")
 }
 
 // A win in par on sky 9, with a nudge in each of its first three months.

@@ -1,6 +1,6 @@
 import test_tabs { BrowserTab, css, wait }
 import ../helpers/steps {
-  advance, close_shower, open_game, open_storm_plan, pass_months, plan_first_nudge, play_to,
+  close_shower, open_game, open_storm_plan, plan_first_nudge, play_and_watch, play_to,
 }
 
 // Whether the canvas is lit along each bright trail of a still shower of that strength.
@@ -18,9 +18,10 @@ test "the night sky has the meteors of that night's strength" with test_tabs {
   tab = open_game()
   tab.set_reduced_motion(true)
   plan_first_nudge(tab)
-  advance(tab)
+  play_and_watch(tab)
   expect shows(tab, :may, 3) and not shows(tab, :may, 8)
-  pass_months(tab, 3)
+  close_shower(tab)
+  play_and_watch(tab, months: 3)
   expect shows(tab, :august, 8) and not shows(tab, :august, 16)
 }
 

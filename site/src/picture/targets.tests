@@ -3,7 +3,7 @@ import math { pi, tau }
 import test_tabs { BrowserTab, wait }
 import ../friends { Friend }
 import ../helpers/pixels { color_at, colors_at, open_sharp_game, stop_point }
-import ../helpers/steps { choose_sky, go_on }
+import ../helpers/steps { choose_sky, play_unwatched }
 import ../rules/game { Game }
 import ../rules/helpers { best_line }
 import ../rules/hint { hint_for }
@@ -132,6 +132,6 @@ test "all along a best line, with each move planned, every ring is whole and eve
       expect across.any(it => it == tag.friend.color) and across.any(it => is_near(it, ink))
     }
 
-    go_on(tab)
+    play_unwatched(tab)
   }
 }

@@ -1,6 +1,7 @@
 import test_tabs { BrowserTab, css }
 import ../helpers/steps {
-  choose_sky, open_game, pass_months, plan_first_nudge, score, status, this_month,
+  choose_sky, close_any_shower, close_shower, open_game, plan_first_nudge, play_and_watch,
+  press_main_button, score, status, this_month,
 }
 
 with test_tabs
@@ -8,17 +9,17 @@ with test_tabs
 // The clump of 3 has had its night by May, so nudging it again is a waste.
 fn win_with_two_nudges(tab: BrowserTab) {
   plan_first_nudge(tab)
-  pass_months(tab, 2)
+  play_and_watch(tab, months: 2)
   tab.click("Clump of 3 at Slow stop 3")
   tab.click("Inward")
-  pass_months(tab, 2)
+  play_and_watch(tab, months: 2)
 }
 
 test "a win in par earns three stars, which a reload keeps along with the next sky" {
   set_time_limit(120s)
   tab = open_game()
   plan_first_nudge(tab)
-  pass_months(tab, 4)
+  play_and_watch(tab, months: 4)
   expect tab.texts(css(".verdict p"))
     == ["Three promises kept, with 1 nudge. It can't be done in fewer."]
   expect tab.count(css(".verdict .earned")) == 3
@@ -35,12 +36,12 @@ test "a wasteful win earns fewer stars, and doesn't replace a better one" {
   set_time_limit(120s)
   tab = open_game()
   plan_first_nudge(tab)
-  pass_months(tab, 4)
-  tab.click("Back to the chart")
+  play_and_watch(tab, months: 4)
+  close_shower(tab)
   tab.click("Start over")
   win_with_two_nudges(tab)
   expect tab.count(css(".verdict .earned")) == 2
-  tab.click("Back to the chart")
+  close_shower(tab)
   expect status(tab) == "Three promises kept, with 2 nudges. It can be done in 1."
   tab.click("Skies")
   expect tab.is_visible("Sky 1, First Light, 3 of 3 stars")
@@ -49,9 +50,9 @@ test "a wasteful win earns fewer stars, and doesn't replace a better one" {
 test "changing skies in the middle of a move leaves nothing of it behind" {
   tab = open_game()
   plan_first_nudge(tab)
-  tab.click(css("#advance"))
+  press_main_button(tab)
   choose_sky(tab, 2)
-  pass_months(tab, 1)
+  play_and_watch(tab)
   expect this_month(tab) == "Sep" and score(tab) == "0 nudges · par 1"
   expect not tab.is_visible(css("#night-sky"))
 }
@@ -74,7 +75,7 @@ test "progress that can't be read starts from the first sky" {
 test "choosing the sky that's being played doesn't lose the game" {
   tab = open_game()
   choose_sky(tab, 2)
-  pass_months(tab, 1)
+  play_and_watch(tab)
   choose_sky(tab, 2)
   expect this_month(tab) == "Sep"
 }
@@ -82,7 +83,7 @@ test "choosing the sky that's being played doesn't lose the game" {
 test "a game that's under way outlasts a reload" {
   tab = open_game()
   plan_first_nudge(tab)
-  pass_months(tab, 2)
+  play_and_watch(tab, months: 2)
   tab.reload()
   expect this_month(tab) == "Jun" and score(tab) == "1 nudge · par 1"
 }
@@ -90,7 +91,7 @@ test "a game that's under way outlasts a reload" {
 test "choosing the sky that's being played doesn't lose the game after a miss, either" {
   tab = open_game()
   choose_sky(tab, 2)
-  pass_months(tab, 4)
+  play_and_watch(tab, months: 4)
   choose_sky(tab, 2)
   expect this_month(tab) == "Dec"
 }
@@ -98,7 +99,7 @@ test "choosing the sky that's being played doesn't lose the game after a miss, e
 type Interruption = reload | visit_another_sky | choose_this_sky
 
 fn expect_to_outlast(tab: BrowserTab, interruption: Interruption) {
-  if tab.is_visible("Back to the chart") { tab.click("Back to the chart") }
+  close_any_shower(tab)
   before = tab.screen()
   match interruption {
     :reload => tab.reload()
@@ -137,7 +138,7 @@ test "a sky that's been won starts afresh, and one whose moves can't be read kee
   set_time_limit(120s)
   tab = open_game()
   plan_first_nudge(tab)
-  pass_months(tab, 4)
+  play_and_watch(tab, months: 4)
   tab.reload()
   expect this_month(tab) == "Apr"
   tab.store(:local, "games", `{"moves": [[1, [{"from": 7}]]]}`)
@@ -168,6 +169,6 @@ test "a tab that missed another's win doesn't erase it, by changing skies or by 
   choose_sky(tab, 1)
   plan_first_nudge(tab)
   tab.store(:local, "progress", `{"stars": [[5, 3]]}`, is_heard: false)
-  pass_months(tab, 4)
+  play_and_watch(tab, months: 4)
   expect tab.stored(:local, "progress") == `{"level":1,"stars":[[5,3],[1,3]]}`
 }

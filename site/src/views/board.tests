@@ -2,7 +2,8 @@ import test_tabs { BrowserTab, css, open_blank_tab, wait }
 import ../friends { Friend }
 import ../helpers/pixels { color_at, on_screen, stop_point }
 import ../helpers/steps {
-  advance, choose_sky, open_game, open_sky, plan_first_nudge, plan_in, planned, showers, status,
+  choose_sky, open_game, open_sky, plan_first_nudge, plan_in, planned, play_and_watch,
+  press_main_button, showers, status,
 }
 import ../picture/bodies
 import ../rules/giant { Giant }
@@ -45,7 +46,7 @@ test "the chart has dust on just the stops that hold it, or that it's planned fo
   plan_first_nudge(tab)
   expect stops_with_dust(tab) == ["swift 1", "brisk 11", "slow 1"]
   tab.click("Outward")
-  advance(tab)
+  play_and_watch(tab)
   expect stops_with_dust(tab) == ["swift 4", "brisk 13", "steady 3"]
 }
 
@@ -181,7 +182,7 @@ test "once its clump is no longer the picked one, nothing that a drag does chang
 test "a drag that the night sky interrupts is over" {
   tab = open_game()
   plan_first_nudge(tab)
-  tab.click(css("#advance"))
+  press_main_button(tab)
   move_to(tab, stop_point(:swift, 4))
   tab.pointer_down()
   wait(2s)
@@ -201,7 +202,7 @@ fn is_shaded(tab: BrowserTab, stop: Int) -> Bool {
 test "Earth, the giant and its orange stops move on with the month" {
   tab = open_game()
   choose_sky(tab, 2)
-  advance(tab)
+  play_and_watch(tab)
   expect List.filled_by(24, stop => stop).filter(stop => is_shaded(tab, stop)) == [7, 8, 9, 10]
 
   // The giant is at stop 18 of 30, and Earth is at September's, just left of the bottom of its
@@ -214,7 +215,7 @@ test "Earth, the giant and its orange stops move on with the month" {
 test "the second sky's green ring comes alongside the clump of 5, as its advice says" {
   tab = open_game()
   choose_sky(tab, 2)
-  for _ in 0..2 { advance(tab) }
+  play_and_watch(tab, months: 2)
   expect has_ring(tab, stop_point(:brisk, 7), :theo)
   click_at(tab, stop_point(:swift, 5))
   click_at(tab, stop_point(:brisk, 7))
@@ -224,7 +225,7 @@ test "the second sky's green ring comes alongside the clump of 5, as its advice 
 test "of two clumps side by side, either can be picked, or one nudged into the other" {
   tab = open_game()
   choose_sky(tab, 12)
-  for _ in 0..2 { advance(tab) }
+  play_and_watch(tab, months: 2)
   (inner, outer) = (stop_point(:swift, 5), stop_point(:brisk, 7))
   click_at(tab, inner)
   click_at(tab, outer)
@@ -232,7 +233,7 @@ test "of two clumps side by side, either can be picked, or one nudged into the o
   sky = Sky(:april, Giant { stop: 15 }, [clump_at(:swift, 5, 4), clump_at(:brisk, 7, 12)])
   nudge = Nudge { from: at(:brisk, 7), direction: :inward }
   click_at(tab, handles.arrow_point(sky, nudge) else panic("there's a track inside the Brisk one"))
-  advance(tab)
+  play_and_watch(tab)
   expect tab.texts(css(".clump")) == ["16"]
 }
 
