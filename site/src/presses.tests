@@ -1,7 +1,8 @@
 // Double clicks, double taps and held keys.
 import json
 import test_tabs { BoundingBox, BrowserTab, css, wait }
-import ./helpers/pixels { on_screen, stop_point }
+import ./helpers/pixels { stop_point }
+import ./helpers/pointers { Pointer, finger, middle, mouse }
 import ./helpers/steps {
   all_that_stands, choose_sky, month_shown, open_sized, open_sky, open_storm_plan, picked,
   plan_each, play_to, rush_hour, score,
@@ -12,44 +13,20 @@ import ./rules/unfinished { Unfinished }
 
 with test_tabs
 
-type Pointer = mouse | finger
-
-fn middle(box: BoundingBox) -> Point {
-  Point { x: box.x + box.width / 2.0, y: box.y + box.height / 2.0 }
-}
-
-// Presses whatever is at that point of the window.
-fn Pointer.press(self, tab: BrowserTab, at: Point) {
-  top = css(if tab.count(css("dialog")) > 0 { "dialog" } else { "html" })
-  box = tab.bounding_box(top)
-  (x, y) = (at.x - box.x, at.y - box.y)
-  match self {
-    :mouse => {
-      tab.point_at(top, x, y)
-      tab.pointer_down()
-      tab.pointer_up()
-    }
-    :finger => {
-      tab.finger_down(top, x, y)
-      tab.finger_up()
-    }
-  }
-}
-
 // Presses where the target is at first, a second after the step before and before the next.
-fn Pointer.repeat(self, tab: BrowserTab, target: Str, times: Int, gap: Duration) {
+fn press_repeatedly(tab: BrowserTab, pointer: Pointer, target: Str, times: Int, gap: Duration) {
   wait(1s)
   at = middle(tab.bounding_box(target))
   for done in 0..times {
     if done > 0 { wait(gap) }
-    @press(tab, at)
+    pointer.tap_window(tab, at)
   }
 
   wait(1s)
 }
 
 fn double_click(tab: BrowserTab, target: Str, gap: Duration) {
-  Pointer.mouse.repeat(tab, target, 2, gap)
+  press_repeatedly(tab, mouse, target, 2, gap)
 }
 
 fn hold(tab: BrowserTab, key: Str) {
@@ -94,20 +71,20 @@ test "neither a double click nor a held Escape skips a shower" {
 
 test "a double click or tap on a sky in the list leaves its plan whole" {
   set_time_limit(180s)
-  (pointer, width, height) = each((Pointer.mouse, 1280, 800), (Pointer.finger, 375, 667))
-  tab = open_sized(width, height, pointer == :finger, 9)
+  (pointer, width, height) = each((mouse, 1280, 800), (finger, 375, 667))
+  tab = open_sized(width, height, pointer == finger, 9)
   plan_each(tab, rush_hour)
   for gap in gaps {
     choose_sky(tab, 1)
     tab.click("Skies")
-    pointer.repeat(tab, css("[aria-label^='Sky 9,']"), 2, gap)
+    press_repeatedly(tab, pointer, css("[aria-label^='Sky 9,']"), 2, gap)
     expect month_shown(tab) == "It's April" and score(tab) == "0 nudges + 3 planned · par 3"
   }
 }
 
 test "quick presses of Later, Earlier, the main button and Undo each count" {
   set_time_limit(120s)
-  (tab, pointer) = (open_sky(12), each(Pointer.all))
+  (tab, pointer) = (open_sky(12), each(mouse, finger))
   tab.set_reduced_motion(each(false, true))
   for (target, times, month) in [
     ("Later", 3, "Looking ahead to May"),
@@ -116,7 +93,7 @@ test "quick presses of Later, Earlier, the main button and Undo each count" {
     ("Wait until March", 3, "It's May"),
     ("Undo", 2, "It's March"),
   ] {
-    pointer.repeat(tab, target, times, 150ms)
+    press_repeatedly(tab, pointer, target, times, 150ms)
     expect month_shown(tab) == month
   }
 }
@@ -153,8 +130,8 @@ fn Scene.reach(self, tab: BrowserTab) {
 // The clumps, the aims and the tools are left out, as they stay what they are when they're pressed.
 test "a double press on any button that gives way to something else does what one press does" {
   set_time_limit(240s)
-  (pointer, width, height) = each((Pointer.mouse, 1280, 800), (Pointer.finger, 375, 1000))
-  tab = open_sized(width, height, pointer == :finger, 12)
+  (pointer, width, height) = each((mouse, 1280, 800), (finger, 375, 1000))
+  tab = open_sized(width, height, pointer == finger, 12)
   scene = each(Scene.all)
   scene.reach(tab)
   has_dialog = tab.count(css("dialog")) > 0
@@ -163,11 +140,11 @@ test "a double press on any button that gives way to something else does what on
   var places: List<Point> = if has_dialog { [corner] } else { [] }
   places.append(tab.bounding_boxes(buttons).map(middle).filter(at => at.y < F64(height)))
   for at in places {
-    once = scene.after(tab, () => pointer.press(tab, at))
+    once = scene.after(tab, () => pointer.tap_window(tab, at))
     expect once == scene.after(tab, () => {
-      pointer.press(tab, at)
+      pointer.tap_window(tab, at)
       wait(300ms)
-      pointer.press(tab, at + Point { x: 4.0, y: -3.0 })
+      pointer.tap_window(tab, at + Point { x: 4.0, y: -3.0 })
     })
   }
 }
@@ -177,10 +154,7 @@ test "a double click that picks a clump doesn't also press the arrow that appear
   tab = open_sky(1)
   for toward in [stop_point(:slow, 1), stop_point(:brisk, 1)] {
     for share in [0.3, 0.6] {
-      box = tab.bounding_box(css("#chart"))
-      at = Point { x: box.x, y: box.y }
-        + on_screen(tab, stop_point(:steady, 1).toward(toward, share))
-      for _ in 0..2 { Pointer.mouse.press(tab, at) }
+      for _ in 0..2 { mouse.tap(tab, stop_point(:steady, 1).toward(toward, share)) }
       expect picked(tab) == "3"
       tab.click("Clump of 3 at Steady stop 1")
     }

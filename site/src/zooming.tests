@@ -1,6 +1,7 @@
 // Pinches and swipes, which aren't choices.
 import test_tabs { BrowserTab, css, wait }
-import ./helpers/pixels { on_screen, stop_point }
+import ./helpers/pixels { stop_point }
+import ./helpers/pointers { Pointer, empty_corner, finger, second_finger }
 import ./helpers/steps { all_that_stands, open_sized, picked, plan_each, score, storm }
 import ./picture/chart
 import ./picture/handles
@@ -10,42 +11,27 @@ import ./rules/solver { possible_nudges }
 
 with test_tabs
 
-const empty_corner = Point { x: 100.0, y: 900.0 }
-
 fn open_storm_on_phone() -> BrowserTab {
   tab = open_sized(375, 667, true, 12)
   plan_each(tab, storm)
   tab
 }
 
-// These take a point in the chart's own units.
-fn put_down(tab: BrowserTab, finger: Int, point: Point) {
-  pixel = on_screen(tab, point)
-  tab.finger_down(css("#chart"), pixel.x, pixel.y, finger: finger)
-}
-
-fn slide(tab: BrowserTab, finger: Int, point: Point) {
-  pixel = on_screen(tab, point)
-  tab.finger_move(css("#chart"), pixel.x, pixel.y, finger: finger)
-}
-
 fn spread_and_lift(tab: BrowserTab, first: Point, second: Point) {
-  slide(tab, 2, second.orbit(100.0, first.angle_to(second)))
-  slide(tab, 1, first.orbit(30.0, second.angle_to(first)))
-  for finger in [1, 2] { tab.finger_up(finger: finger) }
+  second_finger.move_to(tab, second.orbit(100.0, first.angle_to(second)))
+  finger.move_to(tab, first.orbit(30.0, second.angle_to(first)))
+  for pointer in [finger, second_finger] { pointer.lift(tab) }
   wait(1s)
 }
 
 fn pinch(tab: BrowserTab, first: Point, second: Point) {
-  put_down(tab, 1, first)
-  put_down(tab, 2, second)
+  finger.put_down(tab, first)
+  second_finger.put_down(tab, second)
   spread_and_lift(tab, first, second)
 }
 
 fn swipe(tab: BrowserTab, path: [Point]) {
-  put_down(tab, 1, path[0])
-  for point in path[1..] { slide(tab, 1, point) }
-  tab.finger_up()
+  finger.drag(tab, path)
   wait(1s)
 }
 
@@ -64,7 +50,8 @@ test "a pinch or a swipe leaves the plan alone, and a tap on empty chart still c
   tab.reload()
   expect score(tab) == "0 nudges + 5 planned · par 5"
   tab.click("Look at April")
-  swipe(tab, [empty_corner])
+  finger.tap(tab, empty_corner)
+  wait(1s)
   expect score(tab) == "0 nudges + 4 planned · par 5"
 }
 
@@ -86,8 +73,8 @@ fn Holding.spots(self) -> List<Point> {
 }
 
 // Puts a finger on the sentence, which is just below the chart.
-fn put_down_off_chart(tab: BrowserTab, finger: Int) {
-  tab.finger_down(css(".controls [role=status]"), 170.0, 10.0, finger: finger)
+fn put_down_off_chart(tab: BrowserTab, pointer: Pointer) {
+  pointer.put_down_on(tab, css(".controls [role=status]"), Point { x: 170.0, y: 10.0 })
 }
 
 const below_chart = Point { x: 500.0, y: 1080.0 }
@@ -104,21 +91,21 @@ test "no pinch changes what's shown or saved, wherever it starts and whatever th
 
     // The first finger has already dragged by the time that the second lands.
     dragged = start.orbit(70.0, chart.center.angle_to(start))
-    put_down(tab, 1, start)
-    slide(tab, 1, dragged)
-    put_down_off_chart(tab, 2)
+    finger.put_down(tab, start)
+    finger.move_to(tab, dragged)
+    put_down_off_chart(tab, second_finger)
     spread_and_lift(tab, dragged, below_chart)
     expect all_that_stands(tab) == before
 
-    put_down_off_chart(tab, 1)
-    put_down(tab, 2, start)
+    put_down_off_chart(tab, finger)
+    second_finger.put_down(tab, start)
     spread_and_lift(tab, below_chart, start)
     expect all_that_stands(tab) == before
 
     // The fingers lift without spreading.
-    put_down(tab, 1, start)
-    put_down(tab, 2, chart.center)
-    for finger in [2, 1] { tab.finger_up(finger: finger) }
+    finger.put_down(tab, start)
+    second_finger.put_down(tab, chart.center)
+    for pointer in [second_finger, finger] { pointer.lift(tab) }
     wait(1s)
     expect all_that_stands(tab) == before
   }

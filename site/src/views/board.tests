@@ -1,6 +1,7 @@
 import test_tabs { BrowserTab, css, open_blank_tab, wait }
 import ../friends { Friend }
 import ../helpers/pixels { color_at, on_screen, stop_point }
+import ../helpers/pointers { empty_corner, finger, mouse, second_finger }
 import ../helpers/steps {
   choose_sky, open_game, open_sky, plan_first_nudge, plan_in, planned, play_and_watch,
   press_main_button, showers, status,
@@ -12,17 +13,6 @@ import ../rules/sky { Nudge, Sky }
 import ../rules/tracks { Place, Track }
 
 with test_tabs
-
-fn move_to(tab: BrowserTab, point: Point) {
-  pixel = on_screen(tab, point)
-  tab.point_at(css("#chart"), pixel.x, pixel.y)
-}
-
-fn click_at(tab: BrowserTab, point: Point) {
-  move_to(tab, point)
-  tab.pointer_down()
-  tab.pointer_up()
-}
 
 // Reads the canvas beside where each stop's number would be.
 fn stops_with_dust(tab: BrowserTab) -> List<Text> {
@@ -52,33 +42,29 @@ test "the chart has dust on just the stops that hold it, or that it's planned fo
 
 test "pressing a clump and then its arrow plans a nudge, and pressing empty space drops it" {
   tab = open_game()
-  click_at(tab, stop_point(:steady, 1))
-  click_at(tab, stop_point(:slow, 1))
+  mouse.tap(tab, stop_point(:steady, 1))
+  mouse.tap(tab, stop_point(:slow, 1))
   expect showers(tab) == "– 3 – 5 8"
-  click_at(tab, chart.center)
+  mouse.tap(tab, chart.center)
   expect tab.is_visible("Wait until May") and tab.is_disabled("Outward")
 }
 
 test "a dragged clump follows the pointer until it's let go" {
   tab = open_game()
-  move_to(tab, stop_point(:steady, 1))
-  tab.pointer_down()
-  move_to(tab, stop_point(:brisk, 1))
+  mouse.put_down(tab, stop_point(:steady, 1))
+  mouse.move_to(tab, stop_point(:brisk, 1))
   expect status(tab).contains("move to the Brisk track")
-  move_to(tab, stop_point(:steady, 1))
+  mouse.move_to(tab, stop_point(:steady, 1))
   expect status(tab).contains("stay on the Steady track")
-  move_to(tab, stop_point(:slow, 1))
-  tab.pointer_up()
-  move_to(tab, chart.center)
+  mouse.move_to(tab, stop_point(:slow, 1))
+  mouse.lift(tab)
+  mouse.move_to(tab, chart.center)
   expect status(tab).contains("move to the Slow track")
 }
 
 test "a clump can't be dragged into the sun" {
   tab = open_game()
-  move_to(tab, stop_point(:swift, 1))
-  tab.pointer_down()
-  move_to(tab, chart.center)
-  tab.pointer_up()
+  mouse.drag(tab, [stop_point(:swift, 1), chart.center])
   expect status(tab).contains("stay on the Swift track")
 }
 
@@ -86,10 +72,9 @@ test "a second finger doesn't disturb a drag, and an interrupted drag plans noth
   tab = open_blank_tab()
   tab.add_touch_screen()
   tab.visit("/")
-  (from, to) = (on_screen(tab, stop_point(:steady, 1)), on_screen(tab, stop_point(:slow, 1)))
-  tab.finger_down(css("#chart"), from.x, from.y)
-  tab.finger_move(css("#chart"), to.x, to.y)
-  tab.finger_down(css("#chart"), 20.0, 20.0, finger: 2)
+  finger.put_down(tab, stop_point(:steady, 1))
+  finger.move_to(tab, stop_point(:slow, 1))
+  second_finger.put_down(tab, empty_corner)
   expect tab.is_visible("Nudge, and go on to May")
   tab.cancel_touch()
   expect tab.is_visible("Wait until May")
@@ -133,12 +118,11 @@ test "with reduced motion, the dust arrives at once" {
 test "a planned clump can be dragged back" {
   tab = open_game()
   plan_first_nudge(tab)
-  move_to(tab, stop_point(:slow, 1))
-  tab.pointer_down()
-  move_to(tab, stop_point(:slow, 1) + Point { x: 3.0, y: 3.0 })
+  mouse.put_down(tab, stop_point(:slow, 1))
+  mouse.move_to(tab, stop_point(:slow, 1) + Point { x: 3.0, y: 3.0 })
   expect tab.is_visible("Nudge, and go on to May")
-  move_to(tab, stop_point(:steady, 1))
-  tab.pointer_up()
+  mouse.move_to(tab, stop_point(:steady, 1))
+  mouse.lift(tab)
   expect tab.is_visible("Wait until May")
 }
 
@@ -146,20 +130,16 @@ test "a clump that's dragged back from the Swift track isn't aimed the other way
   tab = open_game()
   tab.click("Clump of 5 at Brisk stop 11")
   tab.click("Inward")
-  move_to(tab, stop_point(:swift, 8))
-  tab.pointer_down()
-  move_to(tab, stop_point(:brisk, 11))
-  tab.pointer_up()
+  mouse.drag(tab, [stop_point(:swift, 8), stop_point(:brisk, 11)])
   expect status(tab) == "The clump of 5 will stay on the Brisk track, and go 2 stops."
 }
 
 test "a hint that's asked for in the middle of a drag isn't turned round by it" {
   tab = open_game()
-  move_to(tab, stop_point(:swift, 1))
-  tab.pointer_down()
+  mouse.put_down(tab, stop_point(:swift, 1))
   tab.press("h")
-  move_to(tab, chart.center)
-  tab.pointer_up()
+  mouse.move_to(tab, chart.center)
+  mouse.lift(tab)
   expect status(tab).starts_with("Nudge the clump of 3 outward")
 }
 
@@ -168,12 +148,11 @@ test "once its clump is no longer the picked one, nothing that a drag does chang
   keys = each("left o", "right o", "h", "n right o")
   tab = open_game()
   choose_sky(tab, 2)
-  (from, to) = (on_screen(tab, stop_point(:swift, 9)), on_screen(tab, chart.center))
-  tab.finger_down(css("#chart"), from.x, from.y)
+  finger.put_down(tab, stop_point(:swift, 9))
   expect status(tab).starts_with("The clump of 5")
   for key in keys.words() { tab.press(key) }
   before = tab.screen()
-  tab.finger_move(css("#chart"), to.x, to.y)
+  finger.move_to(tab, chart.center)
   expect tab.screen() == before
   tab.cancel_touch()
   expect tab.screen() == before
@@ -183,13 +162,12 @@ test "a drag that the night sky interrupts is over" {
   tab = open_game()
   plan_first_nudge(tab)
   press_main_button(tab)
-  move_to(tab, stop_point(:swift, 4))
-  tab.pointer_down()
+  mouse.put_down(tab, stop_point(:swift, 4))
   wait(2s)
-  tab.pointer_up()
+  mouse.lift(tab)
   tab.press("escape")
   tab.click("Clump of 8 at Swift stop 4")
-  move_to(tab, stop_point(:slow, 10))
+  mouse.move_to(tab, stop_point(:slow, 10))
   expect tab.is_visible("Wait until June")
 }
 
@@ -217,8 +195,8 @@ test "the second sky's green ring comes alongside the clump of 5, as its advice 
   choose_sky(tab, 2)
   play_and_watch(tab, months: 2)
   expect has_ring(tab, stop_point(:brisk, 7), :theo)
-  click_at(tab, stop_point(:swift, 5))
-  click_at(tab, stop_point(:brisk, 7))
+  mouse.tap(tab, stop_point(:swift, 5))
+  mouse.tap(tab, stop_point(:brisk, 7))
   expect showers(tab) == "– – – 2 5 – 3"
 }
 
@@ -227,12 +205,12 @@ test "of two clumps side by side, either can be picked, or one nudged into the o
   choose_sky(tab, 12)
   play_and_watch(tab, months: 2)
   (inner, outer) = (stop_point(:swift, 5), stop_point(:brisk, 7))
-  click_at(tab, inner)
-  click_at(tab, outer)
+  mouse.tap(tab, inner)
+  mouse.tap(tab, outer)
   expect status(tab).starts_with("The clump of 12 will stay")
   sky = Sky(:april, Giant { stop: 15 }, [clump_at(:swift, 5, 4), clump_at(:brisk, 7, 12)])
   nudge = Nudge { from: at(:brisk, 7), direction: :inward }
-  click_at(tab, handles.arrow_point(sky, nudge) else panic("there's a track inside the Brisk one"))
+  mouse.tap(tab, handles.arrow_point(sky, nudge) else panic("there's a track inside the Brisk one"))
   play_and_watch(tab)
   expect tab.texts(css(".clump")) == ["16"]
 }
@@ -271,14 +249,14 @@ test "a later month is planned on the chart, but not the last night's" {
   set_time_limit(120s)
   tab = open_sky(1)
   tab.click("Later")
-  click_at(tab, stop_point(:steady, 3))
-  click_at(tab, stop_point(:slow, 4))
+  mouse.tap(tab, stop_point(:steady, 3))
+  mouse.tap(tab, stop_point(:slow, 4))
   for button in ["Earlier", "Later"] { tab.click(button) }
   expect stops_with_dust(tab) == ["swift 4", "brisk 13", "slow 4"]
-  click_at(tab, chart.center)
+  mouse.tap(tab, chart.center)
   tab.click("Look at August")
-  click_at(tab, stop_point(:swift, 3))
-  click_at(tab, stop_point(:brisk, 4))
+  mouse.tap(tab, stop_point(:swift, 3))
+  mouse.tap(tab, stop_point(:brisk, 4))
   expect planned(tab) == "" and tab.is_disabled("Outward")
 }
 
@@ -289,11 +267,10 @@ test "a drag doesn't carry over to another month's nudge from the same stop" {
   plan_in(tab, "May", "3 at Brisk stop 3", "Inward")
   plan_in(tab, "July", "5 at Brisk stop 3", "Outward")
   tab.click("Look at May")
-  move_to(tab, stop_point(:swift, 2))
-  tab.pointer_down()
+  mouse.put_down(tab, stop_point(:swift, 2))
   for _ in 0..2 { tab.press("]") }
-  move_to(tab, chart.center)
-  tab.pointer_up()
+  mouse.move_to(tab, chart.center)
+  mouse.lift(tab)
   expect planned(tab) == "inward inward outward"
 }
 
@@ -301,7 +278,7 @@ test "after a miss, pressing the chart leaves the plan alone" {
   tab = open_sky(1)
   plan_in(tab, "May", "8 at Swift stop 4", "Outward")
   for _ in 0..2 { tab.press("n") }
-  click_at(tab, stop_point(:swift, 4))
-  click_at(tab, chart.center)
+  mouse.tap(tab, stop_point(:swift, 4))
+  mouse.tap(tab, chart.center)
   expect status(tab).starts_with("Mira was promised") and planned(tab) == "outward"
 }
