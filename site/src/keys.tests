@@ -1,5 +1,7 @@
 import test_tabs { wait }
-import ./helpers/steps { open_game, status, this_month }
+import ./helpers/steps {
+  open_game, open_sized, picked, plan_first_nudge, score, status, this_month,
+}
 
 with test_tabs
 
@@ -40,4 +42,15 @@ test "the help lists the keys in a narrow window too" {
   tab.resize(700, 800)
   tab.click("How to play")
   expect tab.is_visible("Go on to the next month")
+}
+
+test "the right arrow goes round the clumps, and coming back to one doesn't aim it again" {
+  tab = open_sized(1280, 800, false, 1)
+  plan_first_nudge(tab)
+  for clump in ["5", "8", "3"] {
+    tab.press("right")
+    expect picked(tab) == clump
+  }
+
+  expect score(tab) == "0 nudges · par 1"
 }

@@ -1,5 +1,6 @@
 // What a player can see at one time on a phone, which is held upright or on its side.
 import test_tabs { BoundingBox, BrowserTab, css }
+import ./helpers/pointers { middle }
 import ./helpers/steps {
   crowding, month_shown, open_game, open_sized, plan_each, play_unwatched, score, status, storm,
 }
@@ -227,4 +228,35 @@ test "Start over doesn't move under a finger as the number of clumps changes" {
   }
 
   expect counts.size > 1 and heights.size == 1
+}
+
+test "Undo's icon is above its word up to 448 pixels wide, and beside it from 449" {
+  (width, is_above) = each((448, true), (449, false))
+  tab = open_sized(width, 800, true, 12)
+  icon = middle(tab.bounding_box(css(".tools button:first-child svg")))
+  offset = icon - middle(tab.bounding_box("Undo"))
+  expect (offset.y < -5.0) == is_above and (offset.x < -5.0) != is_above
+}
+
+test "the chart is beside the buttons from 560 pixels wide, up to 544 high" {
+  (width, height, is_beside, chart_width) = each(
+    (559, 400, false, 559.0),
+    (560, 400, true, 197.0),
+    (799, 544, true, 436.0),
+    (799, 545, false, 672.0),
+  )
+
+  tab = open_sized(width, height, true, 12)
+  (chart, controls) = (tab.bounding_box(css("#chart")), tab.bounding_box(css(".controls")))
+  expect chart.width == chart_width
+  expect (chart.x + chart.width <= controls.x) == is_beside
+  expect (chart.y + chart.height <= controls.y) != is_beside
+}
+
+test "in a wide window, the calendar is below the buttons up to 544 pixels high, and then above" {
+  (height, is_below) = each((544, true), (545, false))
+  tab = open_sized(800, height, true, 12)
+  (calendar, controls) = (tab.bounding_box(css(".calendar")), tab.bounding_box(css(".controls")))
+  (upper, lower) = if is_below { (controls, calendar) } else { (calendar, controls) }
+  expect upper.y + upper.height <= lower.y
 }

@@ -5,7 +5,7 @@ import ./helpers/pixels { stop_point }
 import ./helpers/pointers { Pointer, finger, middle, mouse }
 import ./helpers/steps {
   all_that_stands, choose_sky, month_shown, open_sized, open_sky, open_storm_plan, picked,
-  plan_each, play_to, rush_hour, score,
+  plan_each, play_to, rush_hour, score, storm,
 }
 import ./picture/point { Point }
 import ./rules/helpers { storm_plan }
@@ -29,10 +29,10 @@ fn double_click(tab: BrowserTab, target: Str, gap: Duration) {
   press_repeatedly(tab, mouse, target, 2, gap)
 }
 
-fn hold(tab: BrowserTab, key: Str) {
+fn hold(tab: BrowserTab, key: Str, repeats: Int = 4, gap: Duration = 500ms) {
   tab.key_down(key)
-  for _ in 0..4 {
-    wait(500ms)
+  for _ in 0..repeats {
+    wait(gap)
     tab.key_repeat(key)
   }
 
@@ -96,6 +96,26 @@ test "quick presses of Later, Earlier, the main button and Undo each count" {
     press_repeatedly(tab, pointer, target, times, 150ms)
     expect month_shown(tab) == month
   }
+}
+
+test "two presses are one only within 0.6 s and 24 pixels" {
+  set_time_limit(120s)
+  (gap, pixels, month) = each(
+    (500ms, 0.0, "February"),
+    (700ms, 0.0, "March"),
+    (150ms, 20.0, "February"),
+    (150ms, 30.0, "March"),
+  )
+
+  tab = open_sized(1280, 800, false, 12)
+  tab.click("Look at June")
+  wait(1s)
+  box = tab.bounding_box("Return to February")
+  left_end = Point { ..middle(box), x: box.x + 10.0 }
+  mouse.tap_window(tab, left_end)
+  wait(gap)
+  mouse.tap_window(tab, left_end + Point { x: pixels, y: 0.0 })
+  expect month_shown(tab) == "It's {month}"
 }
 
 // Each is reached from the storm plan, which is in February.
@@ -169,4 +189,18 @@ test "a held key that closes, returns or plays to a month does what one press do
     once = scene.after(tab, () => tab.press(key))
     expect once == scene.after(tab, () => hold(tab, key))
   }
+}
+
+test "a held N that starts in this month plays on, as far as the first shower" {
+  set_time_limit(120s)
+  tab = open_sized(1280, 800, false, 12)
+  tab.set_reduced_motion(each(false, true))
+  plan_each(tab, storm[..2])
+  tab.click("Return to February")
+  wait(1s)
+  hold(tab, "n", repeats: 20, gap: 30ms)
+  wait(2s)
+  expect month_shown(tab) == "It's July" and score(tab) == "2 nudges · par 5"
+  expect tab.has_text(css(".remark"), "Mira")
+  expect tab.is_visible("Earth runs through 16 grains of comet dust.")
 }

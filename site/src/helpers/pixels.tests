@@ -18,7 +18,8 @@ pub fn stop_point(track: Track, stop: Int) -> Point { chart.place_point(Place { 
 
 pub fn on_screen(tab: BrowserTab, point: Point) -> Point { point * scale(tab) }
 
-fn scale(tab: BrowserTab) -> F64 { tab.bounding_box(css("#chart")).width / chart.size }
+// The pixels to one of the chart's units.
+pub fn scale(tab: BrowserTab) -> F64 { tab.bounding_box(css("#chart")).width / chart.size }
 
 pub fn color_at(tab: BrowserTab, point: Point) -> Color { colors_at(tab, [point])[0] }
 

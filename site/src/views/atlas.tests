@@ -1,7 +1,7 @@
-import test_tabs { BrowserTab, css }
+import test_tabs { BrowserTab, css, wait }
 import ../helpers/steps {
-  choose_sky, close_any_shower, close_shower, open_game, plan_first_nudge, play_and_watch,
-  press_main_button, score, status, this_month,
+  choose_sky, close_any_shower, close_shower, month_shown, open_game, open_sized, plan_each,
+  plan_first_nudge, play_and_watch, play_to, press_main_button, score, status, this_month,
 }
 
 with test_tabs
@@ -171,4 +171,28 @@ test "a tab that missed another's win doesn't erase it, by changing skies or by 
   tab.store(:local, "progress", `{"stars": [[5, 3]]}`, is_heard: false)
   play_and_watch(tab, months: 4)
   expect tab.stored(:local, "progress") == `{"level":1,"stars":[[5,3],[1,3]]}`
+}
+
+test "winning the last sky in the list adds another, which Next sky opens" {
+  set_time_limit(120s)
+  tab = open_sized(1280, 800, false, 1)
+  tab.click("Skies")
+  expect tab.count(css("dialog li")) == 13
+  tab.click("Sky 13, Uncharted, 0 of 3 stars")
+  wait(1s)
+  plan_each(tab, [
+    ("April", "3 at Brisk stop 7", "Inward"),
+    ("June", "3 at Swift stop 1", "Outward"),
+    ("July", "3 at Brisk stop 3", "Outward"),
+  ])
+
+  play_to(tab, "December")
+  for _ in 0..3 { close_shower(tab) }
+  tab.click("Skies")
+  expect tab.count(css("dialog li")) == 14
+  tab.click("Close")
+  wait(1s)
+  tab.click("Next sky")
+  expect tab.is_visible("14. Uncharted") and month_shown(tab) == "It's March"
+  expect score(tab) == "0 nudges · par 4"
 }

@@ -1,10 +1,10 @@
 import test_tabs { BrowserTab, css, open_blank_tab, wait }
 import ../friends { Friend }
-import ../helpers/pixels { color_at, on_screen, stop_point }
+import ../helpers/pixels { color_at, on_screen, scale, stop_point }
 import ../helpers/pointers { empty_corner, finger, mouse, second_finger }
 import ../helpers/steps {
-  choose_sky, open_game, open_sky, plan_first_nudge, plan_in, planned, play_and_watch,
-  press_main_button, showers, status,
+  choose_sky, open_game, open_sized, open_sky, picked, plan_each, plan_first_nudge, plan_in,
+  planned, play_and_watch, press_main_button, score, showers, status, storm,
 }
 import ../picture/bodies
 import ../rules/giant { Giant }
@@ -78,6 +78,32 @@ test "a second finger doesn't disturb a drag, and an interrupted drag plans noth
   expect tab.is_visible("Nudge, and go on to May")
   tab.cancel_touch()
   expect tab.is_visible("Wait until May")
+}
+
+test "an interrupted drag puts back the hint that it turned round, and saves that" {
+  tab = open_sized(375, 667, true, 1)
+  tab.click("Hint")
+  wait(1s)
+  finger.put_down(tab, stop_point(:slow, 1))
+  finger.move_to(tab, stop_point(:brisk, 1))
+  expect picked(tab) == "3 Inward"
+  tab.cancel_touch()
+  expect picked(tab) == "3 Outward"
+  expect status(tab) == "Nudge the clump of 3 outward, as shown. It takes 1 nudge from here."
+  tab.reload()
+  expect picked(tab) == "3 Outward"
+}
+
+test "a press on empty chart is a tap only if it moves no more than 10 pixels" {
+  tab = open_sized(1280, 800, false, 12)
+  plan_each(tab, storm[..1])
+  pixel = Point { x: 1.0 / scale(tab), y: 0.0 }
+  wait(1s)
+  mouse.drag(tab, [empty_corner, empty_corner + pixel * 14.0])
+  expect picked(tab) == "12 Inward"
+  wait(1s)
+  mouse.drag(tab, [empty_corner, empty_corner + pixel * 8.0])
+  expect picked(tab) == "" and score(tab) == "0 nudges · par 5"
 }
 
 // A ring is dashed, so this looks along a short stretch of it.

@@ -1,7 +1,7 @@
 import test_tabs { css, wait }
 import ../helpers/steps {
-  choose_sky, close_any_shower, close_shower, month_shown, open_game, plan_first_nudge,
-  play_and_watch, press_main_button, standings, status, this_month,
+  choose_sky, close_any_shower, close_shower, month_shown, open_game, open_sized, plan_each,
+  plan_first_nudge, play_and_watch, play_to, press_main_button, standings, status, this_month,
 }
 
 with test_tabs
@@ -84,4 +84,27 @@ test "looking ahead while a month plays out still shows that month's shower" {
   expect tab.is_visible("Earth runs through 3 grains of comet dust.")
   close_shower(tab)
   expect month_shown(tab) == "Looking ahead to June"
+}
+
+test "each friend's remark suits their shower, and three nudges over par earn one star" {
+  set_time_limit(120s)
+  tab = open_sized(1280, 800, false, 1)
+  plan_each(tab, [
+    ("April", "3 at Steady stop 1", "Outward"),
+    ("May", "3 at Slow stop 2", "Inward"),
+    ("June", "3 at Steady stop 4", "Inward"),
+    ("July", "3 at Brisk stop 5", "Inward"),
+  ])
+
+  play_to(tab, "August")
+  expect tab.is_visible("“There! And another, over the pines!” says Mira.")
+  close_shower(tab)
+  expect tab.is_visible("“Once was luck. How are you doing this?” says Theo.")
+  close_shower(tab)
+  expect tab.is_visible("“The whole sky is falling! Same time next year?” says Juno.")
+  expect tab.count(css(".verdict .earned")) == 1
+  expect tab.is_visible("Three promises kept, with 4 nudges. It can be done in 1.")
+  close_shower(tab)
+  tab.click("Skies")
+  expect tab.is_visible("Sky 1, First Light, 1 of 3 stars")
 }
