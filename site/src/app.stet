@@ -1,6 +1,6 @@
 import icons { Icon }
-import ./keys
-import ./presses
+import ./input/keys
+import ./input/presses
 import ./session
 import ./views/atlas { Atlas }
 import ./views/backdrop { Backdrop }

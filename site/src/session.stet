@@ -113,26 +113,16 @@ fn plan_month(move: Nudge?) {
   save_plan()
 }
 
-// All that picking and aiming can change, and the month that it was in.
-pub type Draft { plan: Plan, turn: Size, selected: Place?, hint: Hint? }
-
-pub fn draft() -> Draft {
-  Draft { plan: @plan, turn: @shown_turn, selected: @selected, hint: @hint }
-}
-
-pub fn is_showing(earlier: Draft) -> Bool {
-  earlier.plan.game == @game and earlier.turn == @shown_turn
-}
-
-pub fn restore(earlier: Draft) {
-  if not is_showing(earlier) { panic("a draft is only restored in its own month") }
-  if @plan != earlier.plan {
-    @plan = earlier.plan
+// Takes back some picking and aiming in the month that's shown.
+pub fn restore(earlier_plan: Plan, earlier_pick: Place?, earlier_hint: Hint?) {
+  if earlier_plan.game != @game { panic("restoring a plan never changes the months played") }
+  if @plan != earlier_plan {
+    @plan = earlier_plan
     save_plan()
   }
 
-  @selected = earlier.selected
-  @hint = earlier.hint
+  @selected = earlier_pick
+  @hint = earlier_hint
 }
 
 pub fn toggle_aim(direction: Direction) {

@@ -1,6 +1,6 @@
 // The buttons that plan a move and make it.
 import icons { Icon }
-import ../presses
+import ../input/presses
 import ../rules/tracks { Direction }
 import ../session
 import ./wording { situation }

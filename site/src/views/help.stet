@@ -1,6 +1,6 @@
 import widgets/dialog
 import widgets/shortcuts
-import ../keys
+import ../input/keys
 import ../rules/giant { large_clump }
 
 pub view Help(on.close) {

@@ -1,15 +1,15 @@
 // Double clicks, double taps and held keys.
 import json
 import test_tabs { BoundingBox, BrowserTab, css, wait }
-import ./helpers/pixels { stop_point }
-import ./helpers/pointers { Pointer, finger, middle, mouse }
-import ./helpers/steps {
+import ../helpers/pixels { stop_point }
+import ../helpers/pointers { Pointer, finger, middle, mouse }
+import ../helpers/steps {
   all_that_stands, choose_sky, month_shown, open_sized, open_sky, open_storm_plan, picked,
   plan_each, play_to, rush_hour, score, storm,
 }
-import ./picture/point { Point }
-import ./rules/helpers { storm_plan }
-import ./rules/unfinished { Unfinished }
+import ../picture/point { Point }
+import ../rules/helpers { storm_plan }
+import ../rules/unfinished { Unfinished }
 
 with test_tabs
 

@@ -1,7 +1,7 @@
 // One gesture never acts both on what was pressed and on what took its place. This hears each press
 // before any control does, and drops the second half of such a gesture.
 import browser
-import ./picture/point { Point }
+import ../picture/point { Point }
 
 // Two presses are one gesture within this long of the first's end, and this many pixels.
 const double_press_time = 600ms

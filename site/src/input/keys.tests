@@ -1,5 +1,5 @@
 import test_tabs { wait }
-import ./helpers/steps {
+import ../helpers/steps {
   open_game, open_sized, picked, plan_first_nudge, score, status, this_month,
 }
 

@@ -1,13 +1,13 @@
 // Pinches and swipes, which aren't choices.
 import test_tabs { BrowserTab, css, wait }
-import ./helpers/pixels { stop_point }
-import ./helpers/pointers { Pointer, empty_corner, finger, second_finger }
-import ./helpers/steps { all_that_stands, open_sized, picked, plan_each, score, storm }
-import ./picture/chart
-import ./picture/handles
-import ./picture/point { Point }
-import ./rules/helpers { storm_plan }
-import ./rules/solver { possible_nudges }
+import ../helpers/pixels { stop_point }
+import ../helpers/pointers { Pointer, empty_corner, finger, second_finger }
+import ../helpers/steps { all_that_stands, open_sized, picked, plan_each, score, storm }
+import ../picture/chart
+import ../picture/handles
+import ../picture/point { Point }
+import ../rules/helpers { storm_plan }
+import ../rules/solver { possible_nudges }
 
 with test_tabs
 

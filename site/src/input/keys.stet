@@ -1,5 +1,5 @@
 import widgets/shortcuts { Command }
-import ./session
+import ../session
 
 pub type Shortcut =
   | next_clump
