@@ -11,7 +11,6 @@ import ../rules/hint { Hint }
 import ../rules/plan { Plan }
 import ../rules/tracks { Place }
 import ../session
-import ./presses
 
 // A pointer that goes further than this many pixels isn't tapping.
 const tap_reach = 10.0
@@ -51,7 +50,6 @@ pub fn begin(event: PointerEvent) {
     hint: session.hint,
   }
 
-  handle = handle_under(event)
   grip = take_hold(event)
   @gesture = Gesture {
     pointer: event.id,
@@ -60,9 +58,6 @@ pub fn begin(event: PointerEvent) {
     before,
     picked: session.selected,
   }
-
-  // Picking a clump brings up its arrows, and one of them may be nearer than it is.
-  if handle_under(event) != handle { presses.note_new_meaning() }
 }
 
 fn take_hold(event: PointerEvent) -> Grip {

@@ -1,5 +1,7 @@
+// What each key does. The exceptions for a held key are in presses.stet.
 import widgets/shortcuts { Command }
 import ../session
+import ./presses
 
 pub type Shortcut =
   | next_clump
@@ -34,9 +36,6 @@ pub live commands: List<Command<Shortcut>> = [
 
 var listener = shortcuts.Listener()
 
-// A key that has returned from looking ahead doesn't go on to play months while it's held.
-var was_looking_ahead = false
-
 pub fn press(event: KeyEvent) {
   shortcut = @listener.press(event, @commands) else return
   match shortcut {
@@ -46,10 +45,7 @@ pub fn press(event: KeyEvent) {
     :outward => session.toggle_aim(:outward)
     :earlier => session.look_at(session.shown_turn - 1)
     :later => session.look_at(session.shown_turn + 1)
-    :go_on => {
-      if not event.repeat { @was_looking_ahead = session.is_looking_ahead }
-      if not (event.repeat and @was_looking_ahead) { session.go_on() }
-    }
+    :go_on => presses.on_main_key(event)
     :play_to => session.play_to_month_shown()
     :undo => session.undo()
     :hint => session.ask_for_hint()

@@ -1,7 +1,14 @@
-// One gesture never acts both on what was pressed and on what took its place. This hears each press
-// before any control does, and drops the second half of such a gesture.
+// What a double press and a held key do. This is all of the rule that one gesture never acts both
+// on what was pressed and on what took its place.
+//
+// The second half of a double press is dropped if the first half put something else there. Usually
+// that's another control, which `watch` can see for itself. The chart and the main button can stay
+// where they are and yet mean something else, so their presses come through here. A held key
+// repeats, except where it would close a second dialog, or return to this month and then play it.
 import browser
 import ../picture/point { Point }
+import ../session
+import ./gestures
 
 // Two presses are one gesture within this long of the first's end, and this many pixels.
 const double_press_time = 600ms
@@ -14,6 +21,10 @@ data Press { at: Point, control: Element?, has_new_meaning: Bool = false }
 var last: Press? = none
 var is_dropping = false
 
+// Whether the main button's key was last pressed while looking ahead.
+var has_key_returned = false
+
+// These hear each event before any control does.
 pub fn watch() {
   window.on_pointerdown(event => begin(event), capture: true)
   window.on_pointerup(_ => if not @is_dropping { wait_for_second_press() }, capture: true)
@@ -22,15 +33,33 @@ pub fn watch() {
   // A click that comes from a key has no count.
   window.on_click(event => if @is_dropping and event.detail > 0 { drop(event) }, capture: true)
 
-  // Each repeat would close another dialog.
+  // Each repeat of a held Escape would close another dialog.
   window.on_keydown(
     event => if event.repeat and event.key == "Escape" { drop(event) },
     capture: true,
   )
 }
 
-// A control calls this when pressing it has changed what it does at that place.
-pub fn note_new_meaning() {
+// Picking a clump brings up its arrows, and one of them may be nearer than it is.
+pub fn on_chart(event: PointerEvent) {
+  handle = gestures.handle_under(event)
+  gestures.begin(event)
+  if gestures.handle_under(event) != handle { note_new_meaning() }
+}
+
+// "Return to February" turns into February's move.
+pub fn on_main_button() {
+  if session.is_looking_ahead { note_new_meaning() }
+  session.go_on()
+}
+
+// Likewise its key, which doesn't go on to play months while it's held after returning.
+pub fn on_main_key(event: KeyEvent) {
+  if not event.repeat { @has_key_returned = session.is_looking_ahead }
+  if not (event.repeat and @has_key_returned) { session.go_on() }
+}
+
+fn note_new_meaning() {
   if edit @last is some(press) { press.has_new_meaning = true }
 }
 

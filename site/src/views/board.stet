@@ -2,6 +2,7 @@
 import browser
 import ../frames { paint_each_frame }
 import ../input/gestures
+import ../input/presses
 import ../picture/brush { Pen }
 import ../picture/orrery { Scene }
 import ../session
@@ -27,7 +28,7 @@ pub view Board() {
       gestures.watch_for_pinches()
       await paint_each_frame(element, (pen, seconds) => paint(pen, seconds))
     }
-    on.pointerdown={gestures.begin(event)}
+    on.pointerdown={presses.on_chart(event)}
     on.pointermove={
       @is_over_handle = gestures.handle_under(event) is not none
       gestures.drag(event)

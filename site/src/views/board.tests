@@ -9,8 +9,6 @@ import ../picture/bodies
 import ../picture/chart
 import ../picture/point { Point }
 import ../rules/giant { Giant }
-import ../rules/helpers { at, clump_at }
-import ../rules/sky { Nudge, Sky }
 import ../rules/tracks { Place, Track }
 
 with test_tabs

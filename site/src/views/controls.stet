@@ -95,10 +95,7 @@ view Advance() {
     id="advance"
     class="primary"
     disabled={session.outcome != :playing}
-    on.click={
-      if session.is_looking_ahead { presses.note_new_meaning() }
-      session.go_on()
-    }
+    on.click={presses.on_main_button()}
   >
     if session.is_looking_ahead {
       <Icon class="back" name={icons.arrow_left}/>
