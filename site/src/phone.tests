@@ -143,7 +143,7 @@ test "it all stays in view, and the buttons stay put, as the dust is split up" {
 
   expect tab.count(css(".clump")) == 8
   expect_all_in_view(tab, phone)
-  others = css(".choices button")
+  others = css(".clumps button, .aims button")
   crowd = tab.bounding_boxes(others)
   tab.click("Later")
   expect_all_in_view(tab, phone)

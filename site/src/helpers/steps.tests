@@ -104,7 +104,7 @@ pub fn score(tab: BrowserTab) -> Text { tab.texts(css(".score")).join("") }
 pub fn planned(tab: BrowserTab) -> Text { tab.texts(css(".planned")).join(" ") }
 
 // The clump and the aim that are pressed.
-pub fn picked(tab: BrowserTab) -> Text { tab.texts(css(".choices [aria-pressed=true]")).join(" ") }
+pub fn picked(tab: BrowserTab) -> Text { tab.texts(css(".controls [aria-pressed=true]")).join(" ") }
 
 pub fn month_shown(tab: BrowserTab) -> Text { tab.texts(css(".month-shown")).join("") }
 

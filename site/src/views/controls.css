@@ -25,16 +25,14 @@
 /* This has room for its longest message, so that the buttons below it stay put. */
 [role="status"] { min-height: 2lh; font-size: 0.875rem; }
 
-.choices { display: contents; }
 .clumps { display: flex; gap: 0.35rem; min-width: 0; }
-.aims, .tools { display: flex; flex-wrap: wrap; gap: 0.35rem; }
-.aims { align-items: center; margin-inline-start: auto; }
-.tools { gap: 0; }
+.aims, .tools { display: flex; flex-wrap: wrap; }
+.aims { align-items: center; gap: 0.35rem; margin-inline-start: auto; }
 .tools button { flex: auto; gap: 0.25rem; padding-inline: 0.25rem; }
 
-.choices button { height: 2.4rem; border: 1px solid #454f8a; background: transparent; }
-.choices button:enabled:hover { border-color: var(--foreground); }
-.choices button[aria-pressed="true"] { background: var(--foreground); color: var(--background); }
+:is(.clumps, .aims) button { height: 2.4rem; border: 1px solid #454f8a; background: transparent; }
+:is(.clumps, .aims) button:enabled:hover { border-color: var(--foreground); }
+:is(.clumps, .aims) button[aria-pressed="true"] { background: var(--foreground); color: var(--background); }
 .clump { flex: 0 1 auto; width: 2.4rem; min-width: 0; padding: 0; border-radius: 50%; font-weight: 700; }
 
 .onward { display: flex; flex: 1 1 calc(100% - 12rem); gap: 0.35rem; }

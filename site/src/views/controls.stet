@@ -11,26 +11,24 @@ pub view Controls() {
   <section class="controls" aria-label="Your move">
     <MonthShown/>
     <p role="status">{situation()}</p>
-    <div class="choices">
-      <div class="clumps">
-        for index, clump in session.sky.dust key index {
-          <button
-            class="clump"
-            aria-label="Clump of {clump.grains} at {clump.place.track.title} stop {clump.place.stop}"
-            aria-pressed={session.selected == clump.place}
-            disabled={not session.can_plan}
-            on.click={session.select(
-              if session.selected == clump.place { none } else { clump.place }
-            )}
-          >
-            "{clump.grains}"
-          </button>
-        }
-      </div>
-      <div class="aims">
-        <Aim direction={:inward}>"Inward"</Aim>
-        <Aim direction={:outward}>"Outward"</Aim>
-      </div>
+    <div class="clumps">
+      for index, clump in session.sky.dust key index {
+        <button
+          class="clump"
+          aria-label="Clump of {clump.grains} at {clump.place.track.title} stop {clump.place.stop}"
+          aria-pressed={session.selected == clump.place}
+          disabled={not session.can_plan}
+          on.click={session.select(
+            if session.selected == clump.place { none } else { clump.place }
+          )}
+        >
+          "{clump.grains}"
+        </button>
+      }
+    </div>
+    <div class="aims">
+      <Aim direction={:inward}>"Inward"</Aim>
+      <Aim direction={:outward}>"Outward"</Aim>
     </div>
     <div class="onward">
       if session.outcome == :won and session.guest is none {
