@@ -1,5 +1,7 @@
+/* What changes with the shape of the screen is in style.css. */
+
 /* There are always three rows of buttons, so the last stays put. When the clumps fill the first, the
-   aims share the second with the main button, whose least width leaves room for just them. */
+   aims share the second with the main button. */
 .controls {
   display: flex;
   flex-wrap: wrap;
@@ -35,6 +37,8 @@
 :is(.clumps, .aims) button[aria-pressed="true"] { background: var(--foreground); color: var(--background); }
 .clump { flex: 0 1 auto; width: 2.4rem; min-width: 0; padding: 0; border-radius: 50%; font-weight: 700; }
 
+/* The aims and a gap take about 11.2rem, and with one clump too, about 14. 12rem is between those,
+   so this can share a row with just the aims, but never moves up beside the clumps. */
 .onward { display: flex; flex: 1 1 calc(100% - 12rem); gap: 0.35rem; }
 
 .onward button {
@@ -51,26 +55,13 @@
 #play-to { border: 1px solid var(--primary); background: transparent; color: var(--primary); }
 #play-to:hover { background: var(--accent); }
 
-@media (max-width: 28rem), (max-height: 34rem) {
-  .controls { gap: 0.25rem; padding: 0 0.375rem 0.125rem; }
-  .month-shown { line-height: 1.3; }
-  [role="status"] { padding-inline: 0.25rem; line-height: 1.3; }
-  .clumps, .onward { gap: 0.25rem; }
-  .onward button { gap: 0.25rem; font-size: 0.9375rem; }
-}
-
 /* "Play to" takes its room from the main button alone. Beside the aims, each has just enough for the
    longest month's name. */
 .onward:has(#play-to) { container-type: inline-size; min-width: 9rem; }
 
+/* Beside the aims, the two get at most 233 pixels on a narrow screen, and 241 on a large sideways one.
+   14.75rem, or 236, is between those, so the words shrink on any upright phone, but not on that. */
 @container (max-width: 14.75rem) {
-  .onward button { padding: 0; font-size: 0.8125rem; }
+  .onward:has(#play-to) button { padding: 0; font-size: 0.8125rem; }
   .back { display: none; }
-}
-
-@media (max-width: 28rem), (35rem <= width < 50rem) and (max-height: 34rem) {
-  [role="status"] { min-height: 3lh; }
-
-  /* Five buttons only fit in the last row with their icons above their words. */
-  .tools button { flex-direction: column; gap: 0; height: 2.75rem; padding-block: 0; font-size: 0.875rem; line-height: 1.2; }
 }

@@ -1,3 +1,5 @@
+/* What changes with the shape of the screen is in style.css. */
+
 .night {
   inset: 0;
   width: 100%;
@@ -50,9 +52,4 @@ h2, p, button { margin: 0; }
 /* The shower has the sky to itself for a moment. */
 @media (prefers-reduced-motion: no-preference) {
   .verdict { animation: dusk 1s 1.2s backwards; }
-}
-
-@media (max-height: 34rem) {
-  h2 { font-size: 1.1rem; }
-  .remark { display: none; }
 }

@@ -1,3 +1,5 @@
+/* What changes with the shape of the screen is in style.css. */
+
 ol { display: grid; grid-template-columns: repeat(3, 1fr); gap: 0.4rem; padding: 0; list-style: none; }
 
 li {
@@ -20,12 +22,3 @@ em { font-style: normal; font-weight: 600; color: var(--muted-foreground); }
 .kept :is(strong, span, em) { color: var(--background); }
 .missed strong { text-decoration: line-through; }
 .missed em { color: #ff8f85; }
-
-@media (max-width: 28rem), (max-height: 34rem) {
-  li { padding-block: 0.2rem; line-height: 1.2; }
-}
-
-/* The window is wide, but the column is as narrow as an upright phone's. */
-@media (35rem <= width < 50rem) and (max-height: 34rem) {
-  span, em { font-size: 0.72rem; }
-}
