@@ -29,7 +29,7 @@ test "a planned nudge changes the forecast, and costs nothing until it's made" {
   expect showers(tab) == "– – – 5 8" and tab.is_visible("Wait until May")
 }
 
-test "picking another clump drops the plan, and the innermost can't go inward" {
+test "picking another clump clears the month's nudge, and the innermost can't go inward" {
   tab = open_game()
   plan_first_nudge(tab)
   tab.click("Clump of 8 at Swift stop 1")
@@ -66,7 +66,7 @@ test "going back in the calendar returns the nudges made since" {
   expect tab.is_visible(role(:img, "A planned nudge inward in April"))
 }
 
-test "a hint plans its nudge, and goes once the plan changes" {
+test "a hint plans its nudge, and goes once its clump is aimed another way" {
   tab = open_game()
   tab.click("Hint")
   expect status(tab) == "Nudge the clump of 3 outward, as shown. It takes 1 nudge from here."

@@ -153,7 +153,7 @@ test "it all stays in view, and the buttons stay put, as the dust is split up" {
   for button in ["Undo", "Later", "Later"] { tab.click(button) }
   expect_all_in_view(tab, phone)
   expect_side_by_side(tab, "Return to September", "Play to November")
-  expect tab.is_visible(css("#advance svg")) == (phone == :sideways)
+  expect tab.is_visible(css("#main-button svg")) == (phone == :sideways)
   expect tab.bounding_box(css(".tools")) == before
 }
 

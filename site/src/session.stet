@@ -148,10 +148,10 @@ pub fn ask_for_hint() {
 
 // What the main button and its key do.
 pub fn go_on() {
-  if @is_looking_ahead { return_to_present() } else { advance() }
+  if @is_looking_ahead { return_to_present() } else { play_month() }
 }
 
-fn advance() {
+fn play_month() {
   if @guest is not none or @outcome != :playing { return }
   month = Motion(@sky, @nudge)
   play_toward(@game.turn() + 1)

@@ -33,8 +33,8 @@ pub fn open_sized(width: Int, height: Int, has_touch: Bool, sky: Int) -> Browser
   tab
 }
 
-// Plays this month with its planned nudge, and waits for nothing.
-pub fn press_main_button(tab: BrowserTab) { tab.click(css("#advance")) }
+// This waits for nothing, so the month may still be playing out.
+pub fn press_main_button(tab: BrowserTab) { tab.click(css("#main-button")) }
 
 // Waits out each month's motion. The last month's shower is left showing, and the others are
 // closed.

@@ -78,7 +78,7 @@ test "a press on empty chart is a tap only if it moves no more than 10 pixels" {
   expect picked(tab) == "" and score(tab) == "0 nudges · par 5"
 }
 
-test "a planned clump can be dragged back" {
+test "an aimed clump can be dragged back" {
   tab = open_game()
   plan_first_nudge(tab)
   mouse.put_down(tab, stop_point(:slow, 1))

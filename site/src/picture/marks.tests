@@ -1,3 +1,4 @@
+import ../helpers/picks { Pick, Spot, crowd_at, picks_in }
 import ../helpers/pixels { stop_point }
 import ../rules/earth { Month }
 import ../rules/giant { Giant }
@@ -6,11 +7,10 @@ import ../rules/levels
 import ../rules/solver { possible_nudges }
 import ../rules/tracks { Track }
 import ./bodies { clump_radius }
-import ./plans { Plan, Spot, crowd_at, plans_in }
 
-// Every plan in each month of the level's best line.
-fn plans_on(number: Int) -> List<Plan> {
-  best_line(levels.numbered(number)).flat_map(game => plans_in(game.sky()))
+// Every pick and aim in each month of the level's best line.
+fn picks_on(number: Int) -> List<Pick> {
+  best_line(levels.numbered(number)).flat_map(game => picks_in(game.sky()))
 }
 
 fn numeral(track: Track, stop: Int, grains: Int) -> Numeral {
@@ -47,27 +47,27 @@ test "a clump that's aimed at another waits beside it, on the side that it comes
 }
 
 test "each course leads to where its body will be, and each clump shows its grains" {
-  for plan in plans_on(each(1..=40)) {
-    (shown, month) = (plan.marks(), plan.sky.month)
+  for pick in picks_on(each(1..=40)) {
+    (shown, month) = (pick.marks(), pick.sky.month)
     expect leads(shown.earth_course, chart.earth_point(month), chart.earth_point(month.plus(1)))
-    expect shown.clumps.map(it => it.grains) == plan.sky.dust.map(it => Int(it.grains))
-    expect shown.courses.size == plan.sky.dust.size
-    for index, clump in plan.sky.dust {
-      (trip, drawn) = (journey(clump, plan.nudge, plan.sky.giant), shown.courses[index])
+    expect shown.clumps.map(it => it.grains) == pick.sky.dust.map(it => Int(it.grains))
+    expect shown.courses.size == pick.sky.dust.size
+    for index, clump in pick.sky.dust {
+      (trip, drawn) = (journey(clump, pick.nudge, pick.sky.giant), shown.courses[index])
       expect leads(drawn.path, chart.place_point(trip.start), chart.place_point(trip.end))
-      expect drawn.is_selected == (plan.selected == clump.place)
+      expect drawn.is_selected == (pick.selected == clump.place)
     }
   }
 }
 
 test "each other nudge of the picked clump has an arrow, which points the way that it plans" {
-  for plan in plans_on(each(1..=40)) {
-    others = possible_nudges(plan.sky).filter(it => plan.selected == it.from and plan.nudge != it)
-    arrows = plan.marks().arrows
+  for pick in picks_on(each(1..=40)) {
+    others = possible_nudges(pick.sky).filter(it => pick.selected == it.from and pick.nudge != it)
+    arrows = pick.marks().arrows
     expect arrows.size == others.size
     for index, arrow in arrows {
       direction = others[index].direction
-      expect handles.nearest(plan.sky, plan.selected, arrow.at) == :arrow(direction)
+      expect handles.nearest(pick.sky, pick.selected, arrow.at) == :arrow(direction)
       tip = arrow.at.orbit(9.0, arrow.heading)
       points_out = chart.center.distance_to(tip) > chart.center.distance_to(arrow.at)
       expect points_out == (direction == :outward)
@@ -81,10 +81,10 @@ test "pieces that will land on the same stop are shown as one" {
 }
 
 // Earth is painted over the landings, but under the clumps.
-fn can_all_be_read(plan: Plan) -> Bool {
-  shown = plan.marks()
+fn can_all_be_read(pick: Pick) -> Bool {
+  shown = pick.marks()
   numerals = shown.clumps + shown.landings
-  shown.landings.all(landing => is_clear(landing, chart.earth_point(plan.sky.month), 26.0))
+  shown.landings.all(landing => is_clear(landing, chart.earth_point(pick.sky.month), 26.0))
     and every index, number in numerals {
       others = numerals[..index] + numerals[index + 1..]
       others.all(other => is_clear(number, other.at, clump_radius(other.grains)))
@@ -97,7 +97,7 @@ fn is_clear(number: Numeral, disc: Point, radius: F64) -> Bool {
 }
 
 test "every number can be read, along each best line" {
-  for plan in plans_on(each(1..=40)) { expect can_all_be_read(plan) }
+  for pick in picks_on(each(1..=40)) { expect can_all_be_read(pick) }
 }
 
 test "every number can be read, however the dust is crowded together" (
@@ -106,16 +106,16 @@ test "every number can be read, however the dust is crowded together" (
   around: Place,
   spots: [Spot; 6],
 ) {
-  for plan in plans_in(Sky(month, planet, crowd_at(around, spots))) { expect can_all_be_read(plan) }
+  for pick in picks_in(Sky(month, planet, crowd_at(around, spots))) { expect can_all_be_read(pick) }
 }
 
 test "the landings are where the month really puts the flung dust, grain for grain" {
   places = Track.all.flat_map(track => List.filled_by(track.length, stop => at(track, stop)))
-  for plan in plans_on(each(1..=40)) {
-    now = plan.sky
-    caught = now.dust.filter(clump => journey(clump, plan.nudge, now.giant).is_flung)
-    landed = Sky(now.month, now.giant, caught).after(plan.nudge).dust
-    landings = plan.marks().landings
+  for pick in picks_on(each(1..=40)) {
+    now = pick.sky
+    caught = now.dust.filter(clump => journey(clump, pick.nudge, now.giant).is_flung)
+    landed = Sky(now.month, now.giant, caught).after(pick.nudge).dust
+    landings = pick.marks().landings
     expect landings.map(it => it.grains) == landed.map(it => Int(it.grains))
     for index, landing in landings {
       nearest = places.min_by(place => chart.place_point(place).distance_to(landing.at))
@@ -144,5 +144,5 @@ test "a landing that's between an arrow and another landing can be read" {
   ]
 
   crowd = Sky(:april, Giant { stop: 0 }, dust)
-  expect can_all_be_read(Plan { sky: crowd, selected: at(:steady, 18), nudge: none })
+  expect can_all_be_read(Pick { sky: crowd, selected: at(:steady, 18), nudge: none })
 }

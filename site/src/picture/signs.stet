@@ -113,7 +113,7 @@ fn to_either_side(count: Size) -> List<F64> {
   List.filled_by(count, index => F64(if index % 2 == 1 { (index + 1) / 2 } else { -index / 2 }))
 }
 
-// Each name is as near to the foot of its track as there's room. It doesn't move for a plan.
+// Each name is as near to the foot of its track as there's room. Aiming doesn't move it.
 fn place_names(sky: Sky, rings: [Ring]) -> List<Name> {
   taken = rings.map(it => it.whole())
     + sky.dust.map(it => clump_circle(chart.place_point(it.place), it.grains))

@@ -1,12 +1,12 @@
+import ../helpers/picks { Pick, Spot, crowd_at, picks_in }
 import ../rules/earth { crossing }
 import ../rules/giant { Giant }
 import ../rules/helpers { best_line }
 import ../rules/levels
 import ../rules/puzzle { Night }
-import ./plans { Plan, Spot, crowd_at, plans_in }
 
-fn scene_of(puzzle: Puzzle, turn: Int, plan: Plan) -> Scene {
-  Scene { puzzle, turn, sky: plan.sky, selected: plan.selected, nudge: plan.nudge, motion: none }
+fn scene_of(puzzle: Puzzle, turn: Int, pick: Pick) -> Scene {
+  Scene { puzzle, turn, sky: pick.sky, selected: pick.selected, nudge: pick.nudge, motion: none }
 }
 
 // Points all over some text, in the widest font that it's likely to have. `up` is measured as for
@@ -80,8 +80,8 @@ fn expect_all_to_be_seen(scene: Scene) {
 test "the promised months, the rings and the names can all be seen, along each best line" {
   set_time_limit(120s)
   for game in best_line(levels.numbered(each(1..=40))) {
-    for plan in plans_in(game.sky()) {
-      expect_all_to_be_seen(scene_of(game.puzzle, game.turn(), plan))
+    for pick in picks_in(game.sky()) {
+      expect_all_to_be_seen(scene_of(game.puzzle, game.turn(), pick))
     }
   }
 }
@@ -99,16 +99,16 @@ test "they can all be seen, however the dust is crowded round a promised crossin
   around = crossing(month.plus(turns[0]))?.place else panic("each of those months has a crossing")
   start = Sky(month, planet, crowd_at(around, spots))
   puzzle = Puzzle { start, nights: turns.sorted().map(turn => Night { turn, grains: 1 }) }
-  for plan in plans_in(start) { expect_all_to_be_seen(scene_of(puzzle, 0, plan)) }
+  for pick in picks_in(start) { expect_all_to_be_seen(scene_of(puzzle, 0, pick)) }
 }
 
 test "while a month plays out, no ring runs through a name, and no dust rests on a promised month" {
   set_time_limit(120s)
   for game in best_line(levels.numbered(each(1..=40))) {
-    for nudge in plans_in(game.sky())
+    for nudge in picks_in(game.sky())
         .filter(it => it.selected == it.nudge?.from)
         .map(it => it.nudge) {
-      after = Plan { sky: game.sky().after(nudge), selected: none, nudge: none }
+      after = Pick { sky: game.sky().after(nudge), selected: none, nudge: none }
       month = Motion(game.sky(), nudge)
       for step in 0..=8 {
         motion = Motion { ..month, seconds: month.duration() * F64(step) / 8.0 }

@@ -34,7 +34,8 @@ pub spec fn replayed(start: Sky, moves: [Nudge?], turn: Int) -> Sky {
   replayed(start, moves, turn - 1).after(if turn <= moves.size { moves[turn - 1] } else { none })
 }
 
-// The sky on any turn. For one that's still to come, it's the forecast if nothing more is nudged.
+// The sky after that many of this game's moves, with waits once they run out. It knows of no plan,
+// so for the months to come, ask the game that `Plan.forecast` gives.
 pub fn Game.sky_on(self, turn: Size) -> Sky {
   claim never panics
   claim result == replayed(@puzzle.start, @moves, turn)

@@ -33,10 +33,10 @@ test "a nudge at an empty stop is refused" {
   expect game.turn() == 0
 }
 
-test "the forecast is what waiting brings" {
+test "a sky past the last move is what waiting brings" {
   var game = Game(summer_puzzle())
   expect game.play(summer_nudge)
-  forecast = game.sky_on(4)
+  later = game.sky_on(4)
   for _ in 0..3 { expect game.play(none) }
-  expect game.sky() == forecast
+  expect game.sky() == later
 }

@@ -11,7 +11,8 @@ import ./tracks { Place, Track }
 
 pub type LevelNumber = Int where it >= 1
 
-// `par` is the fewest nudges that can win.
+// The page calls a level a sky, but the code's `Sky` is just one month of it. `par` is the fewest
+// nudges that can win.
 pub data Level { title: Text, advice: Text, par: Int, puzzle: Puzzle }
 
 pub fn numbered(number: LevelNumber) -> Level {

@@ -9,6 +9,7 @@ import ./tracks { Direction, Place }
 pub data Nudge { from: Place, direction: Direction }
 pub Nudge is Json
 
+// The dust and the planets in one month. What the page calls a sky, as in "Sky 12", is a `Level`.
 // No two clumps share a stop, so a place names one clump, and a nudge can't move two.
 pub type Sky {
   pub readonly month: Month,

@@ -28,7 +28,7 @@ fn stops_with_dust(tab: BrowserTab) -> List<Text> {
   found
 }
 
-test "the chart has dust on just the stops that hold it, or that it's planned for" {
+test "the chart has dust on just the stops that hold it, or that it's aimed at" {
   set_time_limit(120s)
   tab = open_game()
   expect stops_with_dust(tab) == ["swift 1", "brisk 11", "steady 1"]

@@ -34,7 +34,7 @@ pub view Controls() {
       if session.outcome == :won and session.guest is none {
         <button class="primary" autofocus on.click={session.open_next_level()}>"Next sky"</button>
       } else {
-        <Advance/>
+        <MainButton/>
       }
       if session.is_looking_ahead {
         <button id="play-to" on.click={session.play_to_month_shown()}>
@@ -86,11 +86,12 @@ view Aim(direction: Direction, children: view()) {
   </button>
 }
 
-view Advance() {
+// Plays this month, or returns to it from looking ahead.
+view MainButton() {
   live next_month = session.sky.month.plus(1).title
 
   <button
-    id="advance"
+    id="main-button"
     class="primary"
     disabled={session.outcome != :playing}
     on.click={presses.on_main_button()}

@@ -14,7 +14,7 @@ pub fn situation() -> Text {
       "{Friend.all[index].title} was promised {promised.with_noun("grain", "grains")}, and {fell} fell. Undo, or go back in the calendar."
     }
     :playing if session.is_idle => "No dust is here for the planned nudge."
-    :playing => plan(session.nudge) else outlook()
+    :playing => describe_selected(session.nudge) else outlook()
   }
 }
 
@@ -51,7 +51,7 @@ fn outlook() -> Text {
 }
 
 // What the coming month will do to the selected clump.
-fn plan(nudge: Nudge?) -> Text? {
+fn describe_selected(nudge: Nudge?) -> Text? {
   clump = try session.sky.clump_at(try session.selected)
   trip = sky.journey(clump, nudge, session.sky.giant)
   track = trip.start.track

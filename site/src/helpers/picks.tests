@@ -1,20 +1,21 @@
 // The positions that the tests of the chart's layout share.
+import ../picture/marks { Marks }
 import ../rules/dust { Clump }
 import ../rules/helpers { clump_at }
 import ../rules/sky { Nudge, Sky }
 import ../rules/solver { possible_nudges }
 import ../rules/tracks { Place, Track }
-import ./marks { Marks }
 
-pub data Plan { sky: Sky, selected: Place?, nudge: Nudge? }
+// One month, with the clump that's picked in it and how that's aimed.
+pub data Pick { sky: Sky, selected: Place?, nudge: Nudge? }
 
-pub fn Plan.marks(self) -> Marks { Marks(@sky, @selected, @nudge) }
+pub fn Pick.marks(self) -> Marks { Marks(@sky, @selected, @nudge) }
 
 // All that a player can pick and aim.
-pub fn plans_in(now: Sky) -> List<Plan> {
-  [Plan { sky: now, selected: none, nudge: none }]
-    + now.dust.map(clump => Plan { sky: now, selected: clump.place, nudge: none })
-    + possible_nudges(now).map(nudge => Plan { sky: now, selected: nudge.from, nudge })
+pub fn picks_in(now: Sky) -> List<Pick> {
+  [Pick { sky: now, selected: none, nudge: none }]
+    + now.dust.map(clump => Pick { sky: now, selected: clump.place, nudge: none })
+    + possible_nudges(now).map(nudge => Pick { sky: now, selected: nudge.from, nudge })
 }
 
 // One of the three stops on a track that are nearest to some bearing.
