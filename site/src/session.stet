@@ -4,7 +4,7 @@ import ./frames { prefers_stillness }
 import ./friends { Friend }
 import ./picture/motion { Motion }
 import ./rules/game { Game }
-import ./rules/hint { Hint }
+import ./rules/hint { Hint, adopt, hint_on }
 import ./rules/levels { LevelNumber }
 import ./rules/plan { Plan }
 import ./rules/progress { Progress, stars_for }
@@ -65,7 +65,7 @@ tested claim if @nudge is some(planned) { @selected == planned.from and @sky.all
 
 // A hint is never left over from another move or another plan.
 tested claim if @hint is some(:play(move, _)) { @nudge == move }
-tested claim @hint is none or @hint == @plan.hint_on(@shown_turn, @level.par)
+tested claim @hint is none or @hint == hint_on(@plan, @shown_turn, @level.par)
 
 // A friend only sees a shower on their own night, and only if it's as strong as was promised.
 tested claim if @guest is some(friend) {
@@ -136,9 +136,9 @@ pub fn nudge_toward(direction: Direction) -> Nudge? {
 
 // This plans the hint's move, and leaves it to the player to make.
 pub fn ask_for_hint() {
-  found = @plan.hint_on(@shown_turn, @level.par) else return
+  found = hint_on(@plan, @shown_turn, @level.par) else return
   if found is :play(_, _) {
-    @plan.adopt(@shown_turn, found)
+    adopt(edit @plan, @shown_turn, found)
     show_month(@shown_turn)
     save_plan()
   }

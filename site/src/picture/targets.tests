@@ -121,7 +121,7 @@ test "all along a best line, with each move planned, every ring is whole and eve
   (level, tab) = (levels.numbered(number), open_sharp_game())
   choose_sky(tab, number)
   for game in best_line(level) {
-    some(:play(nudge, _)) = hint_for(game, level.par) else panic("par can be matched")
+    some(:play(nudge, _)) = hint_for(game, level.par, none) else panic("par can be matched")
     tab.click("Hint")
     wait(400ms)
     shown = signs_of(game, nudge)

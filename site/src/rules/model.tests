@@ -4,7 +4,7 @@ import ./earth { Month }
 import ./game { Game }
 import ./giant { Giant }
 import ./helpers { at, clump_at }
-import ./hint { hint_for }
+import ./hint { adopt, hint_for, hint_on }
 import ./levels
 import ./plan { Plan }
 import ./puzzle { Puzzle }
@@ -177,7 +177,7 @@ test "a hint goes back just as far as trying every move in the model says, and t
   var history: List<(Model, Int)> = [(model, 0)]
   for choice in choices {
     bumps = model.bumps()
-    bump: Bump? = match (choice % 3, hint_for(game, level.par)) {
+    bump: Bump? = match (choice % 3, hint_for(game, level.par, none)) {
       (1, some(:play(move, _))) => bumps.first_where(it => move == nudge_of(it))
       (2, _) => bumps[Int(choice) / 3 % bumps.size]
       else => none
@@ -190,7 +190,7 @@ test "a hint goes back just as far as trying every move in the model says, and t
   }
 
   if game.outcome() == :won {
-    expect hint_for(game, level.par) is none
+    expect hint_for(game, level.par, none) is none
     return
   }
 
@@ -200,11 +200,11 @@ test "a hint goes back just as far as trying every move in the model says, and t
   }) else panic("par can be matched from the start")
 
   if latest < game.turn() {
-    expect hint_for(game, level.par) == :go_back(latest)
+    expect hint_for(game, level.par, none) == :go_back(latest)
     game.rewind(latest)
   }
 
-  while hint_for(game, level.par) is some(:play(move, _)) { expect game.play(move) }
+  while hint_for(game, level.par, none) is some(:play(move, _)) { expect game.play(move) }
   expect game.outcome() == :won and game.nudge_count() == level.par
 }
 
@@ -334,7 +334,7 @@ test "playing from any month to any other shows the model's showers, and stops w
   level = levels.charted[Int(number) % levels.charted.size]
   var plan = Plan(Game(level.puzzle)), diary = Diary { goal: level.puzzle }
   for turn in 0..level.puzzle.last_turn() {
-    if hint_for(plan.played_to(turn), level.par) is some(:play(some(nudge), _)) {
+    if hint_for(plan.played_to(turn), level.par, none) is some(:play(some(nudge), _)) {
       plan.set(turn, nudge)
       diary.planned[turn] = diary.months()[turn].0.bumps().first_where(it => nudge_of(it) == nudge)
         else panic("the model allows a hint's nudge")
@@ -361,15 +361,15 @@ test "whatever is planned and whichever month is shown, following the hints wins
   for step in script { diary.take_step(edit plan, step) }
   var shown = plan.game.turn() + Int(month) % (level.puzzle.last_turn() + 1 - plan.game.turn())
   if plan.played_to(shown).outcome() == :won { return }
-  if plan.hint_on(shown, level.par) is some(:go_back(turn)) {
+  if hint_on(plan, shown, level.par) is some(:go_back(turn)) {
     plan.rewind(turn)
     shown = turn
   }
 
   for turn in shown..level.puzzle.last_turn() {
-    given = plan.hint_on(turn, level.par) else panic("the plan hasn't won yet")
+    given = hint_on(plan, turn, level.par) else panic("the plan hasn't won yet")
     expect given is :play(_, _)
-    plan.adopt(turn, given)
+    adopt(edit plan, turn, given)
     if looks.get(turn) != true { expect plan.play() }
   }
 
@@ -382,7 +382,7 @@ fn try_hints_on_each_way(diary: Diary, plan: Plan, par: Int) -> Int {
   (turn, spent) = (diary.made.size, diary.made.count(bump => bump is not none))
   if turn == diary.goal.last_turn() { return 1 }
   model = diary.months()[turn].0
-  (unplanned, left) = (plan.hint_on(turn, par), par - spent)
+  (unplanned, left) = (hint_on(plan, turn, par), par - spent)
   var bumps: List<Bump?> = [none], ways = 0
   bumps.append(model.bumps().map(bump => some(bump)))
   for bump in bumps {
@@ -390,10 +390,10 @@ fn try_hints_on_each_way(diary: Diary, plan: Plan, par: Int) -> Int {
     planned.set(turn, bump.map(nudge_of))
     after = if bump is none { left } else { left - 1 }
     if after >= 0 and model.next(bump).can_win(diary.goal, turn + 1, after) {
-      expect planned.hint_on(turn, par) == :play(bump.map(nudge_of), left)
+      expect hint_on(planned, turn, par) == :play(bump.map(nudge_of), left)
       ways += try_hints_on_each_way(Diary { ..diary, made: diary.made + [bump] }, planned, par)
     } else {
-      expect planned.hint_on(turn, par) == unplanned
+      expect hint_on(planned, turn, par) == unplanned
     }
   }
 

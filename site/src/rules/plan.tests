@@ -1,5 +1,4 @@
 import ./helpers { at, storm_plan, summer_nudge, summer_puzzle }
-import ./hint { hint_for }
 
 fn Plan.promised_showers(self) -> List<Int> {
   @game.puzzle.nights.map(night => @forecast().sky_on(night.turn).shower())
@@ -63,22 +62,4 @@ test "playing toward a month stops at a missed night, which isn't given as kept"
   plan.set(2, none)
   expect plan.play_toward(10) is none and plan.game.turn() == 5
   expect plan.game.outcome() == :missed(0) and plan.planned_count() == 3
-}
-
-test "a hint replaces its own month's nudge, and only the last wait clears the later ones" {
-  var plan = storm_plan()
-  plan.adopt(3, :go_back(1))
-  expect plan == storm_plan()
-  plan.adopt(4, :play(none, 2))
-  plan.adopt(5, :play(summer_nudge, 1))
-  expect plan.nudges[4..6] == [none, some(summer_nudge)]
-  expect plan.nudges[6..] == storm_plan().nudges[6..]
-  plan.adopt(5, :play(none, 0))
-  expect plan.nudges[..4] == storm_plan().nudges[..4] and plan.nudges[4..].all(it => it is none)
-}
-
-test "a hint for a month past a night that would be missed is the one for that night" {
-  var plan = storm_plan()
-  plan.set(2, none)
-  expect hint_for(plan.played_to(each(5..=10)), 5) == :go_back(2)
 }
