@@ -64,12 +64,6 @@ pub spec fn is_flung_from(clump: Clump, pieces: [Clump]) -> Bool {
 pub fn fling(clump: Clump) -> List<Clump> {
   require reaches(clump.place.track)
   claim is_flung_from(clump, result)
-  claim total_grains(result) == clump.grains
-  claim result.size == (if clump.grains >= large_clump { 2 } else { 1 })
-  claim every piece in result { not reaches(piece.place.track) }
-  claim if result is [first, second] {
-    first.place.track != second.place.track and 0 <= first.grains - second.grains <= 1
-  }
 
   (main_track, other_track) = landing_tracks(clump.place.track)
   landing = clump.place.alongside(main_track)

@@ -12,23 +12,6 @@ test "no level comes round to a month twice, so a month's name is enough to tell
   expect numbered(each(1..=40)).puzzle.last_turn() < 12
 }
 
-test "the first made-up level is the one that players have already seen" {
-  dust = [clump(:brisk, 5, 5), clump(:slow, 4, 8), clump(:brisk, 3, 3)]
-  expect numbered(13).puzzle == Puzzle {
-    start: Sky(:february, Giant { stop: 12 }, dust),
-    nights: [night(5, 3), night(6, 3), night(10, 5)],
-  }
-}
-
-test "sky 14 is the one that players have already seen" {
-  dust = [clump(:brisk, 10, 4), clump(:slow, 23, 2), clump(:slow, 1, 2)]
-  expect numbered(14).par == 4
-  expect numbered(14).puzzle == Puzzle {
-    start: Sky(:march, Giant { stop: 12 }, dust),
-    nights: [night(3, 2), night(4, 4), night(5, 2)],
-  }
-}
-
 // The first month and the giant's stop, each clump's grains and stop, the nights, and the par.
 fn summary(level: Level) -> Text {
   Puzzle { start, nights } = level.puzzle

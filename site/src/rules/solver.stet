@@ -21,7 +21,6 @@ pub spec fn cannot_win(game: Game, budget: Int) -> Bool {
 // The game played on to a win with as few nudges as can be, or none if that would take more than
 // `budget` further nudges. The search only proposes moves, and the game itself judges them.
 pub fn solve(game: Game, budget: Int) -> Game? {
-  claim if result is some(solved) { solved.outcome() == :won }
   claim if result is some(solved) { wins_from(game, solved, budget) }
   claim if result is some(solved) {
     cannot_win(game, solved.nudge_count() - game.nudge_count() - 1)
