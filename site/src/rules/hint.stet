@@ -194,7 +194,7 @@ pub proof fn a_hint_spoils_no_plan_that_wins_in_par(
   later_plans_change_no_earlier_month(next, next, whole, next.forecast(), whole.turn())
 }
 
-proof fn a_hinted_nudge_is_allowed(game: Game, par: Int, planned: Nudge?) {
+pub proof fn a_hinted_nudge_is_allowed(game: Game, par: Int, planned: Nudge?) {
   claim if hint_for(game, par, planned) returns given {
     if given is some(:play(some(nudge), _)) { game.sky().allows(nudge) }
   }
