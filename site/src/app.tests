@@ -1,7 +1,9 @@
-import test_tabs { css, role }
+import test_tabs { css, role, wait }
+import ./helpers/pixels { stop_point }
+import ./helpers/pointers { mouse }
 import ./helpers/steps {
-  choose_sky, close_shower, open_game, plan_first_nudge, play_and_watch, score, showers, standings,
-  status, this_month,
+  choose_sky, close_shower, month_shown, open_game, plan_first_nudge, play_and_watch, play_to,
+  score, showers, standings, status, this_month,
 }
 
 with test_tabs
@@ -17,6 +19,26 @@ test "the first screen has the promises and the forecast" {
   expect showers(tab) == "– – – 5 8" and this_month(tab) == "Apr"
   expect tab.is_disabled("Inward") and tab.is_disabled("Undo")
   expect status(tab).starts_with("Mira's night is 1 month away, and needs more dust.")
+}
+
+test "the first sky is won as README.md shows" {
+  set_time_limit(120s)
+  tab = open_game()
+  expect tab.is_visible("1. First Light") and month_shown(tab) == "It's April"
+  expect standings(tab) == ["No dust due", "On course", "On course"]
+  mouse.drag(tab, [stop_point(:steady, 1), stop_point(:slow, 1)])
+  expect standings(tab) == ["On course", "On course", "On course"]
+  tab.click("Nudge, and go on to May")
+  wait(2s)
+  expect tab.has_text(css(".remark"), "Mira")
+  close_shower(tab)
+  play_to(tab, "August")
+  expect tab.has_text(css(".remark"), "Theo") and this_month(tab) == "Jul"
+  close_shower(tab)
+  expect tab.has_text(css(".remark"), "Juno") and tab.count(css(".verdict .earned")) == 3
+  expect tab.is_visible("Three promises kept, with 1 nudge. It can't be done in fewer.")
+  tab.click("Next sky")
+  expect tab.is_visible("2. Worth the Wait")
 }
 
 test "a planned nudge changes the forecast, and costs nothing until it's made" {
